@@ -1,0 +1,61 @@
+// A file of fixed-size pages. A page that's in use is never overwritten, so whatever was last
+// committed stays whole however a write ends.
+import crc
+import io
+
+// The smallest page still holds two readings, or several links of a tree.
+pub type PageSize = Int where 256 <= it <= 65_536
+
+// Where some bytes were written. The checksum is kept here and not in the page, so that it also
+// catches a page that's intact but stale or misplaced.
+pub data Address { page: u32, size: u32, checksum: u32 }
+
+pub data Damaged { problem: Text }
+
+pub type Pager { file: io.File, pub readonly page_size: PageSize }
+
+pub fn Pager.new(take file: io.File, page_size: PageSize) -> Pager { Pager { file, page_size } }
+
+pub fn Pager.read(self, address: Address) -> List<u8> {
+  var contents = @file.read_exact(Int(address.page) * @page_size, @page_size)
+    else fail Damaged { problem: "page {address.page} is missing" }
+  contents.truncate(address.size)
+  if crc.crc32c(0, contents) != address.checksum {
+    fail Damaged { problem: "page {address.page} fails its checksum" }
+  }
+
+  contents
+}
+
+// Writes to a free page. Nothing is durable until `sync`.
+pub fn Pager.write(self, edit free: FreePages, take contents: List<u8>) -> Address {
+  require contents.size <= @page_size
+
+  page = u32.of(free.allocate()) else fail @file.error(:too_large)
+  address = Address { page, size: u32(contents.size), checksum: crc.crc32c(0, contents) }
+  contents.grow_to(@page_size, 0)
+  @file.write_at(Int(page) * @page_size, contents)
+  address
+}
+
+pub fn Pager.sync(self) { @file.sync() }
+
+// Every page is free but those in `taken`, including all that are past the end of the file.
+pub type FreePages { pub readonly taken: Set<Int>, next: Int = 0 }
+
+pub fn FreePages.all_but(in_use: [Int]) -> FreePages {
+  claim every page in in_use { result.taken.has(page) }
+
+  FreePages { taken: Set.of(in_use) }
+}
+
+// Takes the lowest free page, so that the file only grows when it has no gaps.
+fn FreePages.allocate(edit self) -> Int {
+  // No page is handed out while it's in use, or handed out twice.
+  claim not (old @taken).has(result)
+  claim @taken.has(result) and @taken.has_all(old @taken)
+
+  while @taken.has(@next) { @next += 1 }
+  @taken.add(@next)
+  @next
+}

@@ -1,0 +1,64 @@
+// Ranges of wind speed or of power.
+
+// A wind speed in m/s, or a power in kW.
+pub type Measure = Decimal(3)
+
+// The distance from one Measure to the next.
+pub const step: Measure = 0.001
+
+// Both ends are included.
+pub data Range { low: Measure, high: Measure } where low <= high
+
+pub const everything = Range {
+  low: Measure.units(Int.min_value()),
+  high: Measure.units(Int.max_value()),
+}
+
+pub fn Range.has(self, value: Measure) -> Bool { @low <= value <= @high }
+
+pub fn Range.overlaps(self, other: Range) -> Bool {
+  claim every value: Measure {
+    if @has(value) and other.has(value) { result }
+  }
+
+  @low <= other.high and other.low <= @high
+}
+
+pub fn Range.contains(self, other: Range) -> Bool { @low <= other.low and other.high <= @high }
+
+// An end that has no limit is left out, as in "5.000..".
+pub Range is Shown {
+  fn text(self) -> Text {
+    low = if @low == everything.low { "" } else { "{@low}" }
+    high = if @high == everything.high { "" } else { "{@high}" }
+    "{low}..{high}"
+  }
+}
+
+pub fn any_has(ranges: [Range], value: Measure) -> Bool {
+  claim result == any range in ranges { range.low <= value <= range.high }
+
+  ranges.any(range => range.has(value))
+}
+
+// Sorts the ranges, and joins those that overlap.
+pub fn union(ranges: [Range]) -> List<Range> {
+  claim every value: Measure { any_has(result, value) == any_has(ranges, value) }
+
+  sorted = ranges.sorted_by(range => range.low)
+  var joined = List<Range>()
+  for at, next in sorted {
+    invariant every value: Measure { any_has(joined, value) == any_has(sorted[..at], value) }
+
+    if joined.last() is some(last) and last.overlaps(next) {
+      joined[joined.size - 1] = Range {
+        low: min(last.low, next.low),
+        high: max(last.high, next.high),
+      }
+    } else {
+      joined.push(next)
+    }
+  }
+
+  joined
+}

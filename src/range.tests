@@ -1,0 +1,19 @@
+fn between(low: Measure, high: Measure) -> Range { Range { low, high } }
+
+test "a union joins ranges that share a value, and keeps the others apart" {
+  expect union([]) == []
+  expect union([between(7, 9), between(1, 3), between(3, 5), between(2, 2)])
+    == [between(1, 5), between(7, 9)]
+  expect union([between(1, 2), everything]) == [everything]
+}
+
+test "a union is in order, with no overlap" (ranges: List<Range>) {
+  joined = union(ranges)
+  for i in 1..joined.size { expect joined[i - 1].high < joined[i].low }
+}
+
+test "an end with no limit isn't shown" {
+  expect "{between(-1.5, 2)}" == "-1.500..2.000"
+  expect "{between(3, everything.high)}" == "3.000.."
+  expect "{everything}" == ".."
+}
