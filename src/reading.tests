@@ -1,0 +1,31 @@
+const header = "turbine,time,speed,power\n"
+
+fn as_csv(readings: [Reading]) -> Text {
+  var written = List<u8>()
+  write_csv(readings, bytes => written.extend(bytes))
+  written.utf8_lossy()
+}
+
+fn refused_cell(text: Str) -> (Int, Text)? {
+  _ = parse_csv(text) catch csv.RecordError(e) { return (e.line, e.column) }
+  none
+}
+
+test "columns may come in any order, and what's written reads back" {
+  parsed =
+    parse_csv("power,note,speed,turbine,time\n-4.5,idle,2,\"A,1\",2027-01-01T01:00:00+01:00\n")
+  written = as_csv([parsed[0].with_id(7)])
+  expect written == "id,turbine,time,speed,power\n7,\"A,1\",2027-01-01T00:00:00Z,2.000,-4.500\n"
+  expect parse_csv(written) == parsed
+}
+
+test "a cell that can't be stored exactly is refused" {
+  (row, column) = each(
+    ("A,2027-01-01T00:00:00Z,1.2345,0", "speed"),
+    ("A,2027-01-01T00:00:00Z,1,1e30", "power"),
+    ("A,2027-01-01T00:00:00Z,1,", "power"),
+    ("A,yesterday,1,0", "time"),
+    (",2027-01-01T00:00:00Z,1,0", "turbine"),
+  )
+  expect refused_cell(header + row) == (2, column)
+}
