@@ -1,4 +1,5 @@
 // Ranges of wind speed or of power.
+import bytes { Bytes }
 
 // A wind speed in m/s, or a power in kW.
 pub type Measure = Decimal(3)
@@ -8,6 +9,7 @@ pub const step: Measure = 0.001
 
 // Both ends are included.
 pub data Range { low: Measure, high: Measure } where low <= high
+pub Range is Bytes
 
 pub const everything = Range {
   low: Measure.units(Int.min_value()),

@@ -1,0 +1,214 @@
+// A copy-on-write B+ tree of readings. The table is one, ordered by speed, and the exception list
+// is another, ordered by power. Readings with equal keys stay in the order that they were added.
+import bytes { Bytes }
+import ./pager { Address, Damaged, FreePages, Pager }
+import ./range { Measure, Range }
+import ./reading { Reading }
+
+pub type Column = speed | power
+
+pub fn Column.key(self, reading: Reading) -> Measure {
+  match self {
+    :speed => reading.speed
+    :power => reading.power
+  }
+}
+
+// Points to a node, and sums up its whole subtree, so that most questions about size don't have to
+// read it.
+pub data Link { address: Address, keys: Range, rows: Int, pages: Int }
+
+pub fn Link.is_leaf(self) -> Bool { @pages == 1 }
+
+fn Link.overlaps(self, ranges: [Range]) -> Bool { ranges.any(range => range.overlaps(@keys)) }
+
+type Node = leaf(List<Reading>) | branch(List<Link>)
+Node is Bytes { is_saved = true }
+
+pub data Tree { order: Column, root: Link? = none }
+
+pub fn Tree.rows(self) -> Int { @root?.rows else 0 }
+pub fn Tree.pages(self) -> Int { @root?.pages else 0 }
+
+// Passes `visit` each leaf that may have a key in `ranges`, once and in order. Returns the number
+// of pages that it read.
+pub fn Tree.each_leaf(self, pager: Pager, ranges: [Range], visit: fn([Reading])) -> Int {
+  var pages_read = 0
+  @walk(pager, visit, link => {
+    is_wanted = link.overlaps(ranges)
+    if is_wanted { pages_read += 1 }
+    is_wanted
+  })
+
+  pages_read
+}
+
+// How many pages `each_leaf` would read. This only reads the branches at the ranges' ends.
+pub fn Tree.pages_to_read(self, pager: Pager, ranges: [Range]) -> Int {
+  var pages = 0
+  @walk(
+    pager,
+    _ => {},
+    link => {
+      if not link.overlaps(ranges) { return false }
+      is_read_whole = link.is_leaf() or ranges.any(range => range.contains(link.keys))
+      pages += if is_read_whole { link.pages } else { 1 }
+      not is_read_whole
+    },
+  )
+  pages
+}
+
+// The link to every page, with the leaves in order. This reads all the branches, and no leaf.
+pub fn Tree.links(self, pager: Pager) -> List<Link> {
+  var links = List<Link>()
+  @walk(
+    pager,
+    _ => {},
+    link => {
+      links.push(link)
+      not link.is_leaf()
+    },
+  )
+  links
+}
+
+// Goes through the tree in order, reading only the nodes that `should_read` asks for.
+fn Tree.walk(self, pager: Pager, visit: fn([Reading]), should_read: fn(Link) -> Bool) {
+  var pending: List<Link> = if @root is some(root) { [root] } else { [] }
+  while pending.pop() is some(link) {
+    if not should_read(link) { continue }
+    match read_node(pager, link) {
+      :leaf(readings) => visit(readings)
+      :branch(children) => for child in reverse children { pending.push(child) }
+    }
+  }
+}
+
+fn read_node(pager: Pager, link: Link) -> Node {
+  bytes.try_decode<Node>(pager.read(link.address))
+    else fail Damaged { problem: "page {link.address.page} can't be decoded" }
+}
+
+// Removes the readings whose keys are in `removed`, and then adds `added`. It only writes to free
+// pages, so a copy of the Tree from before the call can still be read.
+pub fn Tree.update(
+  edit self,
+  pager: Pager,
+  edit free: FreePages,
+  take added: List<Reading>,
+  removed: Range? = none,
+) {
+  added.sort_by_int(reading => @order.key(reading).units)
+  update = Update { pager, order: @order, removed }
+  var level = if @root is some(root) {
+    update.rewrite(edit free, root, added)
+  } else {
+    update.write_leaves(edit free, added)
+  }
+
+  while level.size > 1 { level = update.write_branches(edit free, level) }
+  @root = level.first()
+}
+
+type Update { pager: read Pager, order: Column, removed: Range? }
+
+// Returns the subtrees that take the place of `link`'s.
+fn Update.rewrite(self, edit free: FreePages, link: Link, added: [Reading]) -> List<Link> {
+  loses_readings = @removed is some(removed) and removed.overlaps(link.keys)
+  if added.is_empty() and not loses_readings { return [link] }
+
+  match read_node(@pager, link) {
+    :leaf(readings) => @rewrite_leaf(edit free, readings, added)
+    :branch(children) => @rewrite_branch(edit free, children, added)
+  }
+}
+
+fn Update.rewrite_leaf(
+  self,
+  edit free: FreePages,
+  take readings: List<Reading>,
+  added: [Reading],
+) -> List<Link> {
+  if @removed is some(removed) {
+    readings.retain(reading => not removed.has(@order.key(reading)))
+  }
+
+  readings.extend(added)
+  readings.sort_by(reading => @order.key(reading))
+  @write_leaves(edit free, readings)
+}
+
+fn Update.rewrite_branch(
+  self,
+  edit free: FreePages,
+  children: [Link],
+  added: [Reading],
+) -> List<Link> {
+  var rewritten = List<Link>(), rest = added
+  for at, child in children {
+    share = if children.get(at + 1) is some(next) {
+      rest.partition_point(reading => @order.key(reading) < next.keys.low)
+    } else {
+      rest.size
+    }
+
+    rewritten.append(@rewrite(edit free, child, rest[..share]))
+    rest = rest[share..]
+  }
+
+  if rewritten.size <= 1 { rewritten } else { @write_branches(edit free, rewritten) }
+}
+
+fn Update.write_leaves(self, edit free: FreePages, readings: [Reading]) -> List<Link> {
+  var links = List<Link>(), rest = readings
+  while not rest.is_empty() {
+    capacity = @capacity(rest.size, count => :leaf(rest[..count]))
+    count = even_share(rest.size, capacity)
+    links.push(Link {
+      address: @pager.write(edit free, bytes.encode(Node.leaf(rest[..count]))),
+      keys: Range { low: @order.key(rest[0]), high: @order.key(rest[count - 1]) },
+      rows: count,
+      pages: 1,
+    })
+
+    rest = rest[count..]
+  }
+
+  links
+}
+
+fn Update.write_branches(self, edit free: FreePages, subtrees: [Link]) -> List<Link> {
+  var links = List<Link>(), rest = subtrees
+  while not rest.is_empty() {
+    capacity = @capacity(rest.size, count => :branch(rest[..count]))
+    children = rest[..even_share(rest.size, capacity)]
+    links.push(Link {
+      address: @pager.write(edit free, bytes.encode(Node.branch(children))),
+      keys: Range { low: children[0].keys.low, high: children[children.size - 1].keys.high },
+      rows: children.sum(child => child.rows),
+      pages: 1 + children.sum(child => child.pages),
+    })
+
+    rest = rest[children.size..]
+  }
+
+  links
+}
+
+// Hardly any reading is smaller, so the search for a page's capacity starts from this.
+const small_item_bytes = 12
+
+// About how many of `available` items fit in a page, and never too many. Items vary in size, so
+// this tries nodes of fewer and fewer of them.
+fn Update.capacity(self, available: Int, node_of_first: fn(Int) -> Node) -> Int {
+  var count = min(available, @pager.page_size / small_item_bytes)
+  loop {
+    size = bytes.encode(node_of_first(count)).size
+    if size <= @pager.page_size { return count }
+    count = count * @pager.page_size / size
+  }
+}
+
+// The first page's share, when items are spread evenly over as few pages as will hold them.
+fn even_share(items: Int, capacity: Int) -> Int { items.ceil_div(items.ceil_div(capacity)) }
