@@ -40,6 +40,15 @@ pub fn Pager.write(self, edit free: FreePages, take contents: List<u8>) -> Addre
 
 pub fn Pager.sync(self) { @file.sync() }
 
+// Frees the other pages, and cuts those at the end off the file. That does more than save space:
+// what a file gained before a failed sync may never reach the disk, even if it's written again.
+pub fn Pager.reclaim_all_but(self, in_use: [Int]) -> FreePages {
+  end = if in_use.max() is some(last) { (last + 1) * @page_size } else { 0 }
+  if @file.size() < end { fail Damaged { problem: "the page file is cut short" } }
+  if @file.size() > end { @file.resize(end) }
+  FreePages.all_but(in_use)
+}
+
 // Every page is free but those in `taken`, including all that are past the end of the file.
 pub type FreePages { pub readonly taken: Set<Int>, next: Int = 0 }
 

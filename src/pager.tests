@@ -21,4 +21,5 @@ test "a page that was replaced or cut off is reported" {
 
   pager.file.resize(100)
   expect pager.read(address) fails Damaged { problem: "page 0 is missing" }
+  expect pager.reclaim_all_but([0]) fails Damaged { problem: "the page file is cut short" }
 }

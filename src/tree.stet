@@ -166,7 +166,7 @@ fn Update.write_leaves(self, edit free: FreePages, readings: [Reading]) -> List<
     capacity = @capacity(rest.size, count => :leaf(rest[..count]))
     count = even_share(rest.size, capacity)
     links.push(Link {
-      address: @pager.write(edit free, bytes.encode(Node.leaf(rest[..count]))),
+      address: @pager.write(edit free, bytes.encode(Node.leaf(copy rest[..count]))),
       keys: Range { low: @order.key(rest[0]), high: @order.key(rest[count - 1]) },
       rows: count,
       pages: 1,
@@ -184,7 +184,7 @@ fn Update.write_branches(self, edit free: FreePages, subtrees: [Link]) -> List<L
     capacity = @capacity(rest.size, count => :branch(rest[..count]))
     children = rest[..even_share(rest.size, capacity)]
     links.push(Link {
-      address: @pager.write(edit free, bytes.encode(Node.branch(children))),
+      address: @pager.write(edit free, bytes.encode(Node.branch(copy children))),
       keys: Range { low: children[0].keys.low, high: children[children.size - 1].keys.high },
       rows: children.sum(child => child.rows),
       pages: 1 + children.sum(child => child.pages),

@@ -1,0 +1,95 @@
+// A database is a folder with two files. The trees are in the page file, and the manifest has their
+// roots. A change writes to free pages, and commits by replacing the manifest, so there's nothing
+// to recover after a kill.
+import bytes { Bytes }
+import crc
+import io
+import ./pager { Damaged, FreePages, PageSize, Pager }
+import ./tree { Tree }
+
+pub data Manifest { page_size: PageSize, readings: Tree = Tree { order: :speed } }
+
+Manifest is Bytes { is_saved = true }
+
+pub data Database { pager: Pager, manifest: Manifest }
+
+pub type FolderError = no_database | has_database
+
+fn manifest_path(folder: Path) -> Path { "{folder}/gust.manifest" }
+fn pages_path(folder: Path) -> Path { "{folder}/gust.pages" }
+
+pub fn create(folder: Path, page_size: PageSize) {
+  io.make_folders(folder)
+  _lock = io.lock("{folder}/")
+
+  // An empty page file with no manifest is what an interrupted `create` leaves.
+  has_pages = io.stat(pages_path(folder)) is some(stat) and stat.size > 0
+  if has_pages or io.exists(manifest_path(folder)) { fail FolderError.has_database }
+
+  _ = io.open_to_write(pages_path(folder))
+  save_manifest(folder, Manifest { page_size })
+}
+
+// Readers share the lock. It keeps a change from reusing the pages that they're reading.
+pub fn view<T: Owned, E>(folder: Path, look: fn(Database) -> T fails E) -> T {
+  _lock = lock_existing(folder, shared: true)
+  manifest = load_manifest(folder)
+  look(Database { pager: Pager(io.open(pages_path(folder)), manifest.page_size), manifest })
+}
+
+// Commits all that `apply` does, or none of it.
+pub fn change<T: Owned, E>(
+  folder: Path,
+  apply: fn(edit Database, edit FreePages) -> T fails E,
+) -> T {
+  _lock = lock_existing(folder, shared: false)
+  manifest = load_manifest(folder)
+
+  // The last change may have been killed before its manifest was durable. If a power cut brought
+  // back the one before it, that would need the pages that now look free.
+  io.sync(folder)
+
+  file = io.open_to_write(pages_path(folder), create: false)
+  var database = Database { pager: Pager(file, manifest.page_size), manifest }
+  var free = database.pager.reclaim_all_but(database.pages_in_use())
+  outcome = apply(edit database, edit free)
+  database.commit(folder)
+  outcome
+}
+
+fn Database.commit(self, folder: Path) {
+  // The manifest never points to pages that a power cut could lose.
+  claim before io.save(_, _, _) { io.File.sync returned _ }
+  claim if succeeds { io.save(durable: true) returned _ }
+
+  @pager.sync()
+  save_manifest(folder, @manifest)
+}
+
+// There's no saved list of free pages, so a kill can't leak one.
+fn Database.pages_in_use(self) -> List<Int> {
+  @manifest.readings.links(@pager).map(link => Int(link.address.page))
+}
+
+fn lock_existing(folder: Path, shared: Bool) -> io.Lock {
+  io.lock("{folder}/", shared: shared) catch io.Error { reason: :missing, .. } {
+    fail FolderError.no_database
+  }
+}
+
+// The file is a four-byte checksum, and then the manifest.
+fn save_manifest(folder: Path, manifest: Manifest) {
+  encoded = bytes.encode(manifest)
+  io.save(manifest_path(folder), concat([crc.crc32c(0, encoded).le_bytes(), encoded]))
+}
+
+fn load_manifest(folder: Path) -> Manifest {
+  saved = io.read(manifest_path(folder)) catch io.Error { reason: :missing, .. } {
+    fail FolderError.no_database
+  }
+
+  is_intact = saved.le32(0) is some(checksum) and checksum == crc.crc32c(0, saved[4..])
+  if not is_intact { fail Damaged { problem: "the manifest fails its checksum" } }
+  bytes.try_decode<Manifest>(saved[4..])
+    else fail Damaged { problem: "the manifest can't be decoded" }
+}
