@@ -28,6 +28,10 @@ pub fn Range.overlaps(self, other: Range) -> Bool {
 
 pub fn Range.contains(self, other: Range) -> Bool { @low <= other.low and other.high <= @high }
 
+pub fn Range.is_just_below(self, next: Range) -> Bool {
+  @high < next.low and @high + step == next.low
+}
+
 // An end that has no limit is left out, as in "5.000..".
 pub Range is Shown {
   fn text(self) -> Text {
