@@ -8,13 +8,15 @@ import ./insert
 import ./pager { Damaged, PageSize }
 import ./range { everything }
 import ./reading { Reading }
+import ./sample
 
 // Stores wind turbine readings by speed, and borrows that index to search them by power.
 type Command =
   | create(database: cli.File, CreateOptions)  // make an empty database in a folder
   // add readings from CSV, in a file or on standard input
   | insert(database: cli.File, file: cli.FileOrDash?)
-  | search(database: cli.File)  // print readings as CSV
+  | search(database: cli.File)         // print readings as CSV
+  | sample(count: u32, SampleOptions)  // print made-up readings as CSV
 
 Command is cli.Cli
 
@@ -23,6 +25,10 @@ data CreateOptions {
 }
 
 CreateOptions is cli.Cli { page_size as "--page-size BYTES" }
+
+data SampleOptions {
+  seed: Int = 1,  // the same seed gives the same readings
+}
 
 fn run_insert(folder: Path, file: Path?) {
   // The input is read before the lock is taken, so that a slow pipe doesn't hold up searches.
@@ -51,14 +57,17 @@ fn run_search(folder: Path) {
   })
 
   found.sort_by_int(row => row.id)
-  io.with_stdout(add => reading.write_csv(found, add))
+  print_readings(found)
 }
+
+fn print_readings(readings: [Reading]) { io.with_stdout(add => reading.write_csv(readings, add)) }
 
 fn run(command: Command) {
   match command {
     :create(folder, options) => database.create(folder.path(), options.page_size)
     :insert(folder, file) => run_insert(folder.path(), file?.path())
     :search(folder) => run_search(folder.path())
+    :sample(count, options) => print_readings(sample.readings(count, options.seed))
   }
 }
 

@@ -33,6 +33,15 @@ test "readings come back in the order that they were inserted" with scenarios {
   })
 }
 
+test "a sample depends only on its seed, and can be inserted" with scenarios {
+  with_database(() => {
+    made_up = run_command("sample 30 --seed 2").stdout
+    expect made_up == run_command("sample 30 --seed 2").stdout
+    expect made_up != run_command("sample 30").stdout
+    expect run_command("insert db", input: made_up).stdout == "inserted 30 readings, 32 in all\n"
+  })
+}
+
 test "one bad line refuses the whole batch" with scenarios {
   with_database(() => {
     refused = run_command("insert db", input: "{input_header}{running}A03,noon,1,1\n")
