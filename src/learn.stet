@@ -1,0 +1,72 @@
+// Divides a range of power into bands, splitting each for as long as it's wasteful. A poor choice
+// here can slow a search, but can't change its answer, since `Mapping.admit` finds the exceptions.
+import ./fit { Tally }
+import ./layout { Layout }
+import ./mapping { Band }
+import ./range { Measure, Range, any_has, step }
+
+pub data Point { speed: Measure, power: Measure }
+
+// Each point stands for `weight` rows.
+pub data Learner { layout: read Layout, weight: Int }
+
+// The points are in order of speed. The bands come back with no rows counted in them yet.
+pub fn Learner.bands_for(self, powers: Range, points: [Point]) -> List<Band> {
+  @split(@draft(powers, points))
+}
+
+// A band, with the points that it was fitted to and what it would cost to search.
+data Draft { band: Band, points: List<Point>, cost: Int }
+
+fn Learner.draft(self, powers: Range, among: [Point]) -> Draft {
+  points = among.filter(point => powers.has(point.power))
+  tallies = points
+    .chunks_by(point => point.speed)
+    .map(run => Tally { speed: run[0].speed, rows: run.size * @weight })
+  band = Band { powers, speeds: fit.ranges_for(tallies, @layout) }
+  exceptions = tallies.sum(tally => if any_has(band.speeds, tally.speed) { 0 } else { tally.rows })
+  Draft { band, points, cost: @layout.cost_of(Band { ..band, exceptions }) }
+}
+
+fn Learner.split(self, whole: Draft) -> List<Band> {
+  powers = whole.band.powers
+  for cut in possible_cuts(powers, whole.points) {
+    lower = @draft(Range { low: powers.low, high: cut }, whole.points)
+    upper = @draft(Range { low: cut + step, high: powers.high }, whole.points)
+    if is_wasteful(whole.cost, (lower.cost + upper.cost) / 2, @layout) {
+      return @split(lower) + @split(upper)
+    }
+  }
+
+  [whole.band]
+}
+
+// A band is wasteful if a search in one of its two parts would cost a quarter less. To keep the
+// mapping tiny, that also has to come to a page, and to a 500th of the table.
+fn is_wasteful(cost: Int, cost_of_a_part: Int, layout: Layout) -> Bool {
+  saving = cost - cost_of_a_part
+  4 * saving >= cost and saving >= layout.range_cost() and 500 * saving >= layout.rows()
+}
+
+// The powers at which the lower part could end, in the order to try them.
+fn possible_cuts(powers: Range, points: [Point]) -> List<Measure> {
+  var seen = points.map(point => point.power)
+  seen.sort_by_int(power => power.units)
+  lowest = seen.first() else return []
+  highest = seen[seen.size - 1]
+
+  // If most of the band is empty, cut that off, so that a search there reads nothing.
+  var cuts = List<Measure>()
+  if distance(powers.low, lowest) > distance(lowest, powers.high) { cuts.push(lowest - step) }
+  if distance(highest, powers.high) > distance(powers.low, highest) { cuts.push(highest) }
+
+  if lowest < highest {
+    for quartile in [2, 1, 3] {
+      _ = cuts.push_unique(min(seen[seen.size * quartile / 4], highest - step))
+    }
+  }
+
+  cuts
+}
+
+fn distance(low: Measure, high: Measure) -> i128 { i128(high.units) - i128(low.units) }
