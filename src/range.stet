@@ -26,6 +26,11 @@ pub fn Range.overlaps(self, other: Range) -> Bool {
   @low <= other.high and other.low <= @high
 }
 
+pub fn Range.intersection(self, other: Range) -> Range? {
+  if not @overlaps(other) { return none }
+  Range { low: max(@low, other.low), high: min(@high, other.high) }
+}
+
 pub fn Range.contains(self, other: Range) -> Bool { @low <= other.low and other.high <= @high }
 
 pub fn Range.is_just_below(self, next: Range) -> Bool {
