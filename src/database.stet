@@ -1,13 +1,19 @@
 // A database is a folder with two files. The trees are in the page file, and the manifest has their
-// roots. A change writes to free pages, and commits by replacing the manifest, so there's nothing
-// to recover after a kill.
+// roots and the mapping. A change writes to free pages, and commits by replacing the manifest, so
+// there's nothing to recover after a kill.
 import bytes { Bytes }
 import crc
 import io
+import ./mapping { Mapping }
 import ./pager { Damaged, FreePages, PageSize, Pager }
 import ./tree { Tree }
 
-pub data Manifest { page_size: PageSize, readings: Tree = Tree { order: :speed } }
+pub data Manifest {
+  page_size: PageSize,
+  readings: Tree = Tree { order: :speed },
+  exceptions: Tree = Tree { order: :power },
+  mapping: Mapping = Mapping(),
+}
 
 Manifest is Bytes { is_saved = true }
 
@@ -31,7 +37,7 @@ pub fn create(folder: Path, page_size: PageSize) {
 }
 
 // Readers share the lock. It keeps a change from reusing the pages that they're reading.
-pub fn view<T: Owned, E>(folder: Path, look: fn(Database) -> T fails E) -> T {
+pub fn view<T: Owned, E>(folder: Path, look: fn(Database) -> T fails E | io.Error | Damaged) -> T {
   _lock = lock_existing(folder, shared: true)
   manifest = load_manifest(folder)
   look(Database { pager: Pager(io.open(pages_path(folder)), manifest.page_size), manifest })
@@ -40,7 +46,7 @@ pub fn view<T: Owned, E>(folder: Path, look: fn(Database) -> T fails E) -> T {
 // Commits all that `apply` does, or none of it.
 pub fn change<T: Owned, E>(
   folder: Path,
-  apply: fn(edit Database, edit FreePages) -> T fails E,
+  apply: fn(edit Database, edit FreePages) -> T fails E | io.Error | Damaged,
 ) -> T {
   _lock = lock_existing(folder, shared: false)
   manifest = load_manifest(folder)
@@ -68,7 +74,8 @@ fn Database.commit(self, folder: Path) {
 
 // There's no saved list of free pages, so a kill can't leak one.
 fn Database.pages_in_use(self) -> List<Int> {
-  @manifest.readings.links(@pager).map(link => Int(link.address.page))
+  links = @manifest.readings.links(@pager) + @manifest.exceptions.links(@pager)
+  links.map(link => Int(link.address.page))
 }
 
 fn lock_existing(folder: Path, shared: Bool) -> io.Lock {

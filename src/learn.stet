@@ -55,10 +55,11 @@ fn possible_cuts(powers: Range, points: [Point]) -> List<Measure> {
   lowest = seen.first() else return []
   highest = seen[seen.size - 1]
 
-  // If most of the band is empty, cut that off, so that a search there reads nothing.
+  // A wide empty end is cut off, so that a search there reads nothing.
+  occupied = distance(lowest, highest)
   var cuts = List<Measure>()
-  if distance(powers.low, lowest) > distance(lowest, powers.high) { cuts.push(lowest - step) }
-  if distance(highest, powers.high) > distance(powers.low, highest) { cuts.push(highest) }
+  if distance(powers.low, lowest) > occupied { cuts.push(lowest - step) }
+  if distance(highest, powers.high) > occupied { cuts.push(highest) }
 
   if lowest < highest {
     for quartile in [2, 1, 3] {

@@ -3,12 +3,14 @@ import cli
 import csv
 import io
 import system
+import ./audit
 import ./database
 import ./insert
 import ./pager { Damaged, PageSize }
 import ./range { everything }
 import ./reading { Reading }
 import ./sample
+import ./show
 
 // Stores wind turbine readings by speed, and borrows that index to search them by power.
 type Command =
@@ -16,6 +18,8 @@ type Command =
   // add readings from CSV, in a file or on standard input
   | insert(database: cli.File, file: cli.FileOrDash?)
   | search(database: cli.File)         // print readings as CSV
+  | bands(database: cli.File)          // print the mapping from power to speed
+  | check(database: cli.File)          // verify every page, and that every reading is covered
   | sample(count: u32, SampleOptions)  // print made-up readings as CSV
 
 Command is cli.Cli
@@ -60,6 +64,15 @@ fn run_search(folder: Path) {
   print_readings(found)
 }
 
+fn run_check(folder: Path) {
+  summary = database.view(folder, opened => {
+    audit.check(opened)
+    show.summary(opened.manifest)
+  })
+
+  Console.print("ok: {summary}")
+}
+
 fn print_readings(readings: [Reading]) { io.with_stdout(add => reading.write_csv(readings, add)) }
 
 fn run(command: Command) {
@@ -67,6 +80,9 @@ fn run(command: Command) {
     :create(folder, options) => database.create(folder.path(), options.page_size)
     :insert(folder, file) => run_insert(folder.path(), file?.path())
     :search(folder) => run_search(folder.path())
+    :bands(folder) =>
+      Console.print(database.view(folder.path(), opened => show.bands(opened.manifest)))
+    :check(folder) => run_check(folder.path())
     :sample(count, options) => print_readings(sample.readings(count, options.seed))
   }
 }

@@ -42,6 +42,20 @@ test "a sample depends only on its seed, and can be inserted" with scenarios {
   })
 }
 
+test "bands and check describe the database" with scenarios {
+  with_database(() => {
+    summary = "2 readings in 1 page, 3 bands, 0 exceptions in 0 pages\n"
+    expect run_command("check db") == CommandResult { stdout: "ok: {summary}" }
+    expect run_command("bands db").stdout == """
+      power                     rows  exceptions  speeds
+      ..-12.001                    0           0  none
+      -12.000..4100.000            2           0  9.400..9.500
+      4100.001..                   0           0  none
+      {summary}
+      """
+  })
+}
+
 test "one bad line refuses the whole batch" with scenarios {
   with_database(() => {
     refused = run_command("insert db", input: "{input_header}{running}A03,noon,1,1\n")
@@ -69,6 +83,7 @@ test "a damaged file is reported, and no rows are printed" with scenarios {
     write_file(name, contents)
     damaged = failure(4, "the database is damaged: {part} fails its checksum")
     expect run_command("search db") == damaged
+    expect run_command("check db") == damaged
     expect run_command("insert db two.csv") == damaged
   })
 }
@@ -77,8 +92,11 @@ test "whatever fails, a database is made whole or not at all" with scenarios {
   with_database(() => check_all_or_nothing("create other", reads: ["search other"]))
 }
 
-test "whatever fails, an insert is stored whole or not at all" with scenarios {
-  with_database(() => check_all_or_nothing("insert db two.csv", reads: ["search db"]))
+test "whatever fails, an insert and its mapping are stored whole or not at all" with scenarios {
+  with_database(() => {
+    write_file("more.csv", run_command("sample 60").stdout)
+    check_all_or_nothing("insert db more.csv", reads: ["search db", "bands db", "check db"])
+  })
 }
 
 table Concurrent | arguments: Str {

@@ -9,6 +9,7 @@ pub data Band {
   speeds: List<Range>,
   rows: Int = 0,  // This includes the exceptions.
   exceptions: Int = 0,
+  learned_cost: Int = 0,  // What it cost to search when it was learned.
 }
 
 pub type Mapping { pub readonly bands: List<Band> }
@@ -89,6 +90,14 @@ pub fn Mapping.with_bands(self, powers: Range, bands: [Band]) -> Mapping {
   }
 
   Mapping { bands: @bands[..first] + bands + @bands[last + 1..] }
+}
+
+pub fn Mapping.record_costs(edit self, powers: Range, cost_of: fn(Band) -> Int) {
+  claim every reading: Reading { @covers(reading) == (old self).covers(reading) }
+
+  for at in @band_at(powers.low)..=@band_at(powers.high) {
+    @bands[at].learned_cost = cost_of(@bands[at])
+  }
 }
 
 fn Mapping.band_at(self, power: Measure) -> Int {
