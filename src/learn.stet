@@ -16,7 +16,7 @@ pub fn Learner.bands_for(self, powers: Range, points: [Point]) -> List<Band> {
 }
 
 // A band, with the points that it was fitted to and what it would cost to search.
-data Draft { band: Band, points: List<Point>, cost: Int }
+data Draft { band: Band, points: List<Point>, rows: Int, exceptions: Int, cost: Int }
 
 fn Learner.draft(self, powers: Range, among: [Point]) -> Draft {
   points = among.filter(point => powers.has(point.power))
@@ -25,20 +25,35 @@ fn Learner.draft(self, powers: Range, among: [Point]) -> Draft {
     .map(run => Tally { speed: run[0].speed, rows: run.size * @weight })
   band = Band { powers, speeds: fit.ranges_for(tallies, @layout) }
   exceptions = tallies.sum(tally => if any_has(band.speeds, tally.speed) { 0 } else { tally.rows })
-  Draft { band, points, cost: @layout.cost_of(Band { ..band, exceptions }) }
+  Draft {
+    band,
+    points,
+    rows: points.size * @weight,
+    exceptions,
+    cost: @layout.cost_of(Band { ..band, exceptions }),
+  }
 }
 
 fn Learner.split(self, whole: Draft) -> List<Band> {
+  // The exception list is in order of power, so a band with no ranges wastes nothing.
+  if whole.band.speeds.is_empty() { return [whole.band] }
+
   powers = whole.band.powers
   for cut in possible_cuts(powers, whole.points) {
     lower = @draft(Range { low: powers.low, high: cut }, whole.points)
     upper = @draft(Range { low: cut + step, high: powers.high }, whole.points)
-    if is_wasteful(whole.cost, (lower.cost + upper.cost) / 2, @layout) {
+    if is_wasteful(whole.cost, (lower.cost + upper.cost) / 2, @layout)
+        and not is_too_thin(whole, lower, upper) {
       return @split(lower) + @split(upper)
     }
   }
 
   [whole.band]
+}
+
+// A part that's narrower than the noise only looks cheap because its rows became exceptions.
+fn is_too_thin(whole: Draft, lower: Draft, upper: Draft) -> Bool {
+  4 * (lower.exceptions + upper.exceptions - whole.exceptions) > min(lower.rows, upper.rows)
 }
 
 // A band is wasteful if a search in one of its two parts would cost a quarter less. To keep the
@@ -61,10 +76,11 @@ fn possible_cuts(powers: Range, points: [Point]) -> List<Measure> {
   if distance(powers.low, lowest) > occupied { cuts.push(lowest - step) }
   if distance(highest, powers.high) > occupied { cuts.push(highest) }
 
+  // Halve the rows, or else the powers, which can part a slope from a plateau such as rated power.
+  // A cut that's uneven in both would look better than it is, as few searches hit its small part.
   if lowest < highest {
-    for quartile in [2, 1, 3] {
-      _ = cuts.push_unique(min(seen[seen.size * quartile / 4], highest - step))
-    }
+    cuts.push(min(seen[seen.size / 2], highest - step))
+    cuts.push(lowest + Measure.units(Int(occupied / 2)))
   }
 
   cuts

@@ -25,6 +25,26 @@ test "a column that ignores speed isn't split, apart from its empty ends" {
   expect bands.map(band => band.speeds) == [[], [between(0, 999)], []]
 }
 
+test "noise isn't split into bands of exceptions" (seed: u8) {
+  var rng = random.new(seed)
+  powers = List.filled_by(1000, speed => whole(speed + rng.below(200)))
+  bands = learned(speed => powers[speed])
+  covered = bands.sum(band => {
+    List
+      .filled_by(1000, speed => speed)
+      .count(speed => band.powers.has(powers[speed]) and any_has(band.speeds, whole(speed)))
+  })
+
+  expect covered > 900
+}
+
+test "a short slope is parted from a long plateau" {
+  var rng = random.new(1)
+  bands = learned(speed => whole(if speed < 150 { speed } else { 150 + rng.below(20) }))
+  on_the_slope = bands.first_where(band => band.powers.has(60)) else panic("the bands have no gap")
+  expect on_the_slope.speeds.all(speeds => speeds.high < 150)
+}
+
 test "any powers, however extreme or repeated, give bands with no gap" (powers: [Measure; 3]) {
   choices = [everything.low, powers[0], powers[1], powers[2], everything.high]
   expect tiles(learned(speed => choices[speed / 200]), everything)
