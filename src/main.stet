@@ -7,9 +7,11 @@ import ./audit
 import ./database
 import ./insert
 import ./pager { Damaged, PageSize }
-import ./range { everything }
+import ./query { Query }
+import ./range { Range, everything }
 import ./reading { Reading }
 import ./sample
+import ./search
 import ./show
 
 // Stores wind turbine readings by speed, and borrows that index to search them by power.
@@ -17,7 +19,8 @@ type Command =
   | create(database: cli.File, CreateOptions)  // make an empty database in a folder
   // add readings from CSV, in a file or on standard input
   | insert(database: cli.File, file: cli.FileOrDash?)
-  | search(database: cli.File)         // print readings as CSV
+  // print matching readings as CSV, and a report on standard error
+  | search(database: cli.File, SearchOptions)
   | bands(database: cli.File)          // print the mapping from power to speed
   | check(database: cli.File)          // verify every page, and that every reading is covered
   | sample(count: u32, SampleOptions)  // print made-up readings as CSV
@@ -29,6 +32,17 @@ data CreateOptions {
 }
 
 CreateOptions is cli.Cli { page_size as "--page-size BYTES" }
+
+data SearchOptions {
+  power: Range?,         // in kW, such as 2000..2500, 7000.., ..0 or 0
+  speed: Range?,         // in m/s, written in the same way
+  plan: search.Method?,  // overrule the planner
+  count: Bool,           // print just the report, on standard output
+}
+
+SearchOptions is cli.Cli {
+  power as "--power RANGE", speed as "--speed RANGE", plan as "--plan"
+}
 
 data SampleOptions {
   seed: Int = 1,  // the same seed gives the same readings
@@ -54,14 +68,27 @@ fn read_batch(file: Path?) -> List<reading.NewReading> {
 
 type NotUtf8 {}
 
-fn run_search(folder: Path) {
+fn run_search(folder: Path, options: SearchOptions) {
+  query = Query { powers: options.power else everything, speeds: options.speed else everything }
+
+  // Nothing is printed until the search is over, so damage can't leave part of an answer, and a
+  // slow reader doesn't hold the lock.
   var found = List<Reading>()
-  _ = database.view(folder, opened => {
-    opened.manifest.readings.each_leaf(opened.pager, [everything], leaf => found.extend(leaf))
+  report = database.view(folder, opened => {
+    estimate = search.estimate(opened, query)
+    method = options.plan else estimate.best_method()
+    outcome =
+      search.run(opened, query, method, matches => if not options.count { found.extend(matches) })
+    show.search_report(method, estimate, outcome)
   })
 
-  found.sort_by_int(row => row.id)
-  print_readings(found)
+  if options.count {
+    Console.print(report)
+  } else {
+    found.sort_by_int(row => row.id)
+    print_readings(found)
+    io.print_error(report)
+  }
 }
 
 fn run_check(folder: Path) {
@@ -79,7 +106,7 @@ fn run(command: Command) {
   match command {
     :create(folder, options) => database.create(folder.path(), options.page_size)
     :insert(folder, file) => run_insert(folder.path(), file?.path())
-    :search(folder) => run_search(folder.path())
+    :search(folder, options) => run_search(folder.path(), options)
     :bands(folder) =>
       Console.print(database.view(folder.path(), opened => show.bands(opened.manifest)))
     :check(folder) => run_check(folder.path())

@@ -42,6 +42,27 @@ test "a sample depends only on its seed, and can be inserted" with scenarios {
   })
 }
 
+test "a search reports its plan, its matches and its wasted reads" with scenarios {
+  with_database(() => {
+    report = """
+      plan: mapping (estimated 1 page by mapping, 1 page by scan)
+      speeds: 9.400..9.500
+      matches: 1 (0 from the exception list)
+      read: 2 rows in 1 page
+      wasted: 1 row, and 0 pages with no match
+
+      """
+    expect run_command("search db --power -20..0")
+      == CommandResult { stdout: "{output_header}2,{stopped}", stderr: report }
+    expect run_command("search db --power 4100 --count") == CommandResult { stdout: report }
+    expect run_command("search db --speed 9.5..").stdout == "{output_header}1,{running}"
+    expect run_command("search db --power 9000..").stderr.contains("read: 0 rows in 0 pages")
+    expect run_command("search db --power 9000.. --plan scan").stderr
+      .contains("wasted: 2 rows, and 1 page with no match")
+    expect run_command("search db --power 5..1").exit_code == 2
+  })
+}
+
 test "bands and check describe the database" with scenarios {
   with_database(() => {
     summary = "2 readings in 1 page, 3 bands, 0 exceptions in 0 pages\n"

@@ -37,8 +37,21 @@ pub fn Range.is_just_below(self, next: Range) -> Bool {
   @high < next.low and @high + step == next.low
 }
 
-// An end that has no limit is left out, as in "5.000..".
-pub Range is Shown {
+// An end that has no limit is left out, as in "5.000..". One number reads as a range of one value.
+pub Range is Shown, FromText {
+  misfit = "must be N, LOW..HIGH, LOW.. or ..HIGH, with LOW <= HIGH and at most 3 decimal places"
+
+  fn read(text: Str) -> Range? {
+    (first, second) = text.cut_text("..")
+    last = second else first
+    low = if first == "" { everything.low } else { try Measure.read(first) }
+    high = if last == "" { everything.high } else { try Measure.read(last) }
+
+    // "0...5" could end at 5 or at .5.
+    if text == "" or text.contains("...") or low > high { return none }
+    Range { low, high }
+  }
+
   fn text(self) -> Text {
     low = if @low == everything.low { "" } else { "{@low}" }
     high = if @high == everything.high { "" } else { "{@high}" }

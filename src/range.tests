@@ -17,3 +17,11 @@ test "an end with no limit isn't shown" {
   expect "{between(3, everything.high)}" == "3.000.."
   expect "{everything}" == ".."
 }
+
+test "a range reads back from its text" (range: Range) { expect Range.read("{range}") == range }
+
+expect Range.read("-2.5") == between(-2.5, -2.5)
+
+test "a range that's backwards, ambiguous or too fine is refused" {
+  expect Range.read(each("", "2..1", "0...5", "1..2..3", "1.0001", "low..")) is none
+}

@@ -1,6 +1,7 @@
 // What the commands print for people.
 import ./database { Manifest }
 import ./range { Range }
+import ./search { Estimate, Method, Report }
 
 pub fn summary(manifest: Manifest) -> Text {
   Manifest { readings, exceptions, mapping, .. } = manifest
@@ -19,12 +20,25 @@ pub fn bands(manifest: Manifest) -> Text {
   lines.join("\n")
 }
 
-fn band_line(powers: Str, rows: Str, exceptions: Str, speeds: Str) -> Text {
-  "{powers.pad_end(20)} {rows.pad_start(9)} {exceptions.pad_start(11)}  {speeds}"
+pub fn search_report(method: Method, estimate: Estimate, report: Report) -> Text {
+  estimates = "{pages(estimate.mapping_pages)} by mapping, {pages(estimate.scan_pages)} by scan"
+  listed = report.from_exceptions.with_commas()
+  """
+    plan: {method.name} (estimated {estimates})
+    speeds: {ranges(report.speeds)}
+    matches: {report.matches.with_commas()} ({listed} from the exception list)
+    read: {rows(report.rows_read)} in {pages(report.pages_read)}
+    wasted: {rows(report.wasted_rows())}, and {pages(report.wasted_pages)} with no match
+    """
+}
+
+fn band_line(powers: Str, count: Str, exceptions: Str, speeds: Str) -> Text {
+  "{powers.pad_end(20)} {count.pad_start(9)} {exceptions.pad_start(11)}  {speeds}"
 }
 
 fn ranges(list: [Range]) -> Text {
   if list.is_empty() { "none" } else { list.map(range => "{range}").join(" ") }
 }
 
+fn rows(count: Int) -> Text { count.with_noun("row", "rows") }
 fn pages(count: Int) -> Text { count.with_noun("page", "pages") }
