@@ -15,7 +15,7 @@ pub fn ranges_for(tallies: [Tally], layout: Layout) -> List<Range> {
   cheapest_ranges(near_cores(tallies, cores, layout), layout, exception_cost * edge_factor)
 }
 
-// The tallies that are no further from a core than a quarter of its size.
+// The tallies that are no further from a core than a page plus a quarter of its size.
 fn near_cores(tallies: [Tally], cores: [Range], layout: Layout) -> List<Tally> {
   tallies.filter(tally => {
     next = cores.partition_point(core => core.high < tally.speed)
@@ -25,7 +25,7 @@ fn near_cores(tallies: [Tally], cores: [Range], layout: Layout) -> List<Tally> {
 
 fn is_near(speed: Measure, core: Range, layout: Layout) -> Bool {
   widened = Range { low: min(core.low, speed), high: max(core.high, speed) }
-  4 * layout.rows_read(widened) <= 5 * layout.rows_read(core)
+  layout.rows_read(widened) <= layout.rows_read(core) * 5 / 4 + layout.rows_per_page()
 }
 
 // Finds the ranges that cost least, when each row that they leave out costs `price`.

@@ -24,14 +24,14 @@ test "a range costs the whole of each page that it touches" {
   expect layout.rows_read(between(7, 8)) == 0
 }
 
-test "calms and storms get a range each, and the stopped turbines between them get none" {
+test "calms and storms get a range each, which reaches only a page into the stopped turbines" {
   tallies = tallies_of([100, 100, 3, 4, 2, 5, 3, 3, 100])
-  expect ranges_for(tallies, even_layout(9)) == [between(0, 1), between(8, 8)]
+  expect ranges_for(tallies, even_layout(9)) == [between(0, 2), between(7, 8)]
 }
 
 test "a thin edge is covered, though as few rows further off aren't" {
   tallies = tallies_of([0, 4, 90, 90, 90, 90, 4, 4, 0, 4])
-  expect ranges_for(tallies, even_layout(10)) == [between(1, 6)]
+  expect ranges_for(tallies, even_layout(10)) == [between(1, 7)]
 }
 
 expect ranges_for([], even_layout(1)) == []

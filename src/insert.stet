@@ -2,10 +2,12 @@
 import ./database { Database }
 import ./layout { Layout, Leaf }
 import ./learn { Learner, Point }
-import ./mapping { Band }
+import ./mapping { Band, Mapping }
 import ./pager { FreePages }
-import ./range { everything }
+import ./query { Query }
+import ./range { Range, everything }
 import ./reading { NewReading, Reading }
+import ./search
 
 pub fn add(edit database: Database, edit free: FreePages, batch: [NewReading]) {
   if batch.is_empty() { return }
@@ -17,36 +19,62 @@ pub fn add(edit database: Database, edit free: FreePages, batch: [NewReading]) {
   database.manifest.exceptions.update(database.pager, edit free, exceptions)
 
   layout = layout_of(database)
-  if database.manifest.mapping.bands.any(band => is_stale(band, layout)) {
-    relearn(edit database, edit free, layout)
+  for powers in stale_stretches(database.manifest.mapping.bands, layout) {
+    install(edit database, edit free, relearn(database, powers, layout), layout)
   }
 }
-
-// Waiting until a band costs a quarter more keeps the work of learning in proportion to the
-// inserts.
-fn is_stale(band: Band, layout: Layout) -> Bool { 4 * layout.cost_of(band) > 5 * band.learned_cost }
 
 fn layout_of(database: Database) -> Layout {
   leaves = database.manifest.readings.links(database.pager).filter(link => link.is_leaf())
   Layout(leaves.map(link => Leaf { speeds: link.keys, rows: link.rows }))
 }
 
-fn relearn(edit database: Database, edit free: FreePages, layout: Layout) {
+// Neighbors that are both stale are learned again as one, which is how bands get merged.
+fn stale_stretches(bands: [Band], layout: Layout) -> List<Range> {
+  var stretches = List<Range>()
+  for run in bands.chunks_by(band => is_stale(band, layout)) {
+    if is_stale(run[0], layout) {
+      stretches.push(Range { low: run[0].powers.low, high: run[run.size - 1].powers.high })
+    }
+  }
+
+  stretches
+}
+
+// Waiting until a band costs a quarter more keeps learning in proportion to what's inserted.
+fn is_stale(band: Band, layout: Layout) -> Bool { 4 * layout.cost_of(band) > 5 * band.learned_cost }
+
+// A mapping with new bands for `powers`, and all the exceptions in that range.
+data Relearned { powers: Range, mapping: Mapping, exceptions: List<Reading> }
+
+fn relearn(database: Database, powers: Range, layout: Layout) -> Relearned {
   var points = List<Point>()
-  _ = database.manifest.readings.each_leaf(database.pager, [everything], leaf => {
-    for reading in leaf {
+  each_stored(database, powers, readings => {
+    for reading in readings {
       points.push(Point { speed: reading.speed, power: reading.power })
     }
   })
 
-  bands = Learner { layout, weight: 1 }.bands_for(everything, points)
-  var learned = database.manifest.mapping.with_bands(everything, bands)
-  var exceptions = List<Reading>()
-  _ = database.manifest.readings.each_leaf(database.pager, [everything], leaf => {
-    exceptions.append(learned.admit(leaf))
-  })
+  bands = Learner { layout, weight: 1 }.bands_for(powers, points)
+  var mapping = database.manifest.mapping.with_bands(powers, bands), exceptions = List<Reading>()
+  each_stored(database, powers, readings => exceptions.append(mapping.admit(readings)))
+  Relearned { powers, mapping, exceptions }
+}
 
-  learned.record_costs(everything, band => layout.cost_of(band))
-  database.manifest.mapping = learned
-  database.manifest.exceptions.update(database.pager, edit free, exceptions, removed: everything)
+// The old bands find their own readings, so learning a few of them doesn't take a scan.
+fn each_stored(database: Database, powers: Range, emit: fn([Reading])) {
+  method: search.Method = if powers == everything { :scan } else { :mapping }
+  _ = search.run(database, Query { powers }, method, emit)
+}
+
+fn install(
+  edit database: Database,
+  edit free: FreePages,
+  take relearned: Relearned,
+  layout: Layout,
+) {
+  Relearned { powers, mapping, exceptions } = take relearned
+  database.manifest.mapping = mapping
+  database.manifest.mapping.record_costs(powers, band => layout.cost_of(band))
+  database.manifest.exceptions.update(database.pager, edit free, exceptions, removed: powers)
 }

@@ -10,14 +10,16 @@ pub data Point { speed: Measure, power: Measure }
 // Each point stands for `weight` rows.
 pub data Learner { layout: read Layout, weight: Int }
 
-// The points are in order of speed. The bands come back with no rows counted in them yet.
-pub fn Learner.bands_for(self, powers: Range, points: [Point]) -> List<Band> {
+// The bands come back with no rows counted in them yet.
+pub fn Learner.bands_for(self, powers: Range, take points: List<Point>) -> List<Band> {
+  points.sort_by_int(point => point.speed.units)
   @split(@draft(powers, points))
 }
 
 // A band, with the points that it was fitted to and what it would cost to search.
 data Draft { band: Band, points: List<Point>, rows: Int, exceptions: Int, cost: Int }
 
+// The points are in order of speed.
 fn Learner.draft(self, powers: Range, among: [Point]) -> Draft {
   points = among.filter(point => powers.has(point.power))
   tallies = points
@@ -60,7 +62,7 @@ fn is_too_thin(whole: Draft, lower: Draft, upper: Draft) -> Bool {
 // mapping tiny, that also has to come to a page, and to a 500th of the table.
 fn is_wasteful(cost: Int, cost_of_a_part: Int, layout: Layout) -> Bool {
   saving = cost - cost_of_a_part
-  4 * saving >= cost and saving >= layout.range_cost() and 500 * saving >= layout.rows()
+  4 * saving >= cost and saving >= layout.rows_per_page() and 500 * saving >= layout.rows()
 }
 
 // The powers at which the lower part could end, in the order to try them.

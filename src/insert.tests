@@ -1,0 +1,119 @@
+import random
+import system { FakeDisk }
+import ./audit
+import ./database { Manifest, change, create, view }
+import ./fixtures { between, reading_of, whole, without_id }
+import ./range { Measure }
+
+with Fs, Disk, FileInfo, FileControl = FakeDisk.new()
+
+// Commits the readings, audits the database, and returns its new manifest.
+fn commit(readings: [Reading]) -> Manifest {
+  change("db", (edit opened, edit free) => add(edit opened, edit free, readings.map(without_id)))
+  view("db", opened => {
+    audit.check(opened)
+    copy opened.manifest
+  })
+}
+
+// How power depends on speed, in one batch.
+type Curve = rising | falling | noisy | stepped | stopped | unrelated | extreme
+
+fn Curve.power_at(self, speed: Int, edit rng: random.Rng) -> Measure {
+  match self {
+    :rising => whole(speed)
+    :falling => whole(255 - speed)
+    :noisy => whole(if rng.chance(0.05) { 0 } else { speed + rng.below(10) })
+    :stepped => whole(speed / 64 * 64)
+    :stopped => 0
+    :unrelated => whole(rng.below(256))
+    :extreme => if speed < 128 { everything.low } else { everything.high }
+  }
+}
+
+table BatchSize | rows: Size {
+  large         | 200
+  medium        | 40
+  small         | 8
+  single        | 1
+  empty         | 0
+}
+
+data Step { curve: Curve, size: BatchSize, powers: (u8, u8)?, speeds: (u8, u8)? }
+
+fn range_of(ends: (u8, u8)?) -> Range {
+  ends.map(((one, other)) => between(one, other)) else everything
+}
+
+test "after any inserts, both plans agree with a plain list" (steps: [Step; 6], seed: u8) {
+  create("db", 256)
+  var model = List<Reading>(), rng = random.new(seed)
+  for step in steps {
+    batch = List.filled_by(step.size.rows, at => {
+      speed = rng.below(256)
+      reading_of(model.size + at + 1, whole(speed), step.curve.power_at(speed, edit rng))
+    })
+
+    _ = commit(batch)
+    model.extend(batch)
+
+    query = Query { powers: range_of(step.powers), speeds: range_of(step.speeds) }
+    expect_search_agrees(query, model)
+  }
+}
+
+fn expect_search_agrees(query: Query, model: [Reading]) {
+  Query { powers, speeds } = query
+  expected = model
+    .filter(row => powers.low <= row.power <= powers.high)
+    .filter(row => speeds.low <= row.speed <= speeds.high)
+  view("db", opened => {
+    for method in search.Method.all {
+      var found = List<Reading>()
+      report = search.run(opened, query, method, rows => found.extend(rows))
+      expect found.sorted_by(row => row.id) == expected
+      expect report.pages_read == search.estimate(opened, query).pages_for(method)
+    }
+  })
+}
+
+// Makes a database of 2,000 readings whose power equals their speed.
+fn straight_line() -> Manifest {
+  create("db", 512)
+  commit(List.filled_by(2000, at => reading_of(0, whole(at), whole(at))))
+}
+
+fn band_for(manifest: Manifest, power: Measure) -> Band {
+  manifest.mapping.bands.first_where(band => band.powers.has(power)) else panic("bands have no gap")
+}
+
+test "one outlier is listed, and a crowd of them gets a range" {
+  expect straight_line().exceptions.rows() == 0
+  outlier = reading_of(0, 1500, 100)
+  expect commit([outlier]).exceptions.rows() == 1
+
+  after = commit(List.filled(30, outlier))
+  expect band_for(after, 100).speeds == [between(96, 100), between(1500, 1500)]
+
+  // The crowd has made the line's own reading at that speed cheaper to list than to read for.
+  expect after.exceptions.rows() == 1 and band_for(after, 1500).exceptions == 1
+}
+
+test "a band that becomes wasteful is split, and bands elsewhere are left alone" {
+  before = straight_line()
+
+  // A new kind of turbine packs a whole power curve into one band.
+  after =
+    commit(List.filled_by(300, at => reading_of(0, whole(3000 + at), 100 + Measure.units(at))))
+  crowded = Range { low: 100, high: 100.3 }
+  expect before.mapping.bands.count(band => band.powers.overlaps(crowded)) == 1
+  expect after.mapping.bands.count(band => band.powers.overlaps(crowded)) >= 4
+  expect band_for(after, 1000) == band_for(before, 1000)
+}
+
+test "small inserts reuse the pages that earlier ones freed" {
+  _ = straight_line()
+  size_before = Fs.files["db/gust.pages"].size
+  for at in 0..30 { _ = commit([reading_of(0, whole(at), whole(at))]) }
+  expect Fs.files["db/gust.pages"].size - size_before <= 12 * 512
+}
