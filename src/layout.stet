@@ -42,6 +42,10 @@ pub fn Layout.end_of(self, speed: Measure) -> Int {
 // All the rows in the pages that a search of these speeds reads.
 pub fn Layout.rows_read(self, speeds: Range) -> Int { @end_of(speeds.high) - @start_of(speeds.low) }
 
+pub fn Layout.cost_of_ranges(self, ranges: [Range]) -> Int {
+  ranges.sum(speeds => @rows_read(speeds) + @range_cost())
+}
+
 pub fn Layout.cost_of(self, band: Band) -> Int {
-  band.speeds.sum(speeds => @rows_read(speeds) + @range_cost()) + band.exceptions * exception_cost
+  @cost_of_ranges(band.speeds) + band.exceptions * exception_cost
 }

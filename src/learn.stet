@@ -16,7 +16,8 @@ pub fn Learner.bands_for(self, powers: Range, take points: List<Point>) -> List<
   @split(@draft(powers, points))
 }
 
-// A band, with the points that it was fitted to and what it would cost to search.
+// A band, with the points that it was fitted to and what it would cost to search. An exception
+// counts here as just one row read. At its full price, scattered outliers would stop every split.
 data Draft { band: Band, points: List<Point>, rows: Int, exceptions: Int, cost: Int }
 
 // The points are in order of speed.
@@ -32,7 +33,7 @@ fn Learner.draft(self, powers: Range, among: [Point]) -> Draft {
     points,
     rows: points.size * @weight,
     exceptions,
-    cost: @layout.cost_of(Band { ..band, exceptions }),
+    cost: @layout.cost_of_ranges(band.speeds) + exceptions,
   }
 }
 
@@ -58,11 +59,11 @@ fn is_too_thin(whole: Draft, lower: Draft, upper: Draft) -> Bool {
   4 * (lower.exceptions + upper.exceptions - whole.exceptions) > min(lower.rows, upper.rows)
 }
 
-// A band is wasteful if a search in one of its two parts would cost a quarter less. To keep the
+// A band is wasteful if a search in one of its two parts would cost a fifth less. To keep the
 // mapping tiny, that also has to come to a page, and to a 500th of the table.
 fn is_wasteful(cost: Int, cost_of_a_part: Int, layout: Layout) -> Bool {
   saving = cost - cost_of_a_part
-  4 * saving >= cost and saving >= layout.rows_per_page() and 500 * saving >= layout.rows()
+  5 * saving >= cost and saving >= layout.rows_per_page() and 500 * saving >= layout.rows()
 }
 
 // The powers at which the lower part could end, in the order to try them.

@@ -38,6 +38,11 @@ test "noise isn't split into bands of exceptions" (seed: u8) {
   expect covered > 900
 }
 
+test "scattered outliers don't stop bands from being split" {
+  var rng = random.new(1)
+  expect learned(speed => whole(if speed % 10 == 0 { rng.below(1000) } else { speed })).size > 20
+}
+
 test "a short slope is parted from a long plateau" {
   var rng = random.new(1)
   bands = learned(speed => whole(if speed < 150 { speed } else { 150 + rng.below(20) }))
