@@ -16,12 +16,29 @@ pub fn add(edit database: Database, edit free: FreePages, batch: [NewReading]) {
   readings = List.filled_by(batch.size, at => batch[at].with_id(first_id + at))
   exceptions = database.manifest.mapping.admit(readings)
   database.manifest.readings.update(database.pager, edit free, readings)
-  database.manifest.exceptions.update(database.pager, edit free, exceptions)
-
   layout = layout_of(database)
-  for powers in stale_stretches(database.manifest.mapping.bands, layout) {
-    install(edit database, edit free, relearn(database, powers, layout), layout)
+
+  // With too many exceptions, there's no point in writing them before starting over.
+  if not has_too_many_exceptions(database.manifest.mapping) {
+    database.manifest.exceptions.update(database.pager, edit free, exceptions)
+    for powers in stale_stretches(database.manifest.mapping.bands, layout) {
+      install(edit database, edit free, relearn(database, powers, layout), layout)
+    }
   }
+
+  if has_too_many_exceptions(database.manifest.mapping) {
+    install(edit database, edit free, start_over(database, layout), layout)
+  }
+}
+
+fn has_too_many_exceptions(mapping: Mapping) -> Bool { 5 * mapping.exceptions() > mapping.rows() }
+
+// Learns the whole table afresh. Unless that gets well below the limit on exceptions, the next
+// insert might have to do it again, so it settles for one band that covers everything.
+fn start_over(database: Database, layout: Layout) -> Relearned {
+  fresh = relearn(database, everything, layout)
+  if 6 * fresh.exceptions.size <= layout.rows() { return fresh }
+  readmit(database, everything, Mapping())
 }
 
 fn layout_of(database: Database) -> Layout {
@@ -56,12 +73,17 @@ fn relearn(database: Database, powers: Range, layout: Layout) -> Relearned {
   })
 
   bands = Learner { layout, weight: 1 }.bands_for(powers, points)
-  var mapping = database.manifest.mapping.with_bands(powers, bands), exceptions = List<Reading>()
+  readmit(database, powers, database.manifest.mapping.with_bands(powers, bands))
+}
+
+fn readmit(database: Database, powers: Range, take mapping: Mapping) -> Relearned {
+  var exceptions = List<Reading>()
   each_stored(database, powers, readings => exceptions.append(mapping.admit(readings)))
   Relearned { powers, mapping, exceptions }
 }
 
-// The old bands find their own readings, so learning a few of them doesn't take a scan.
+// The old bands find their own readings, so learning a few of them doesn't take a scan. Learning
+// them all must scan, since `start_over` runs when the exception list may be incomplete.
 fn each_stored(database: Database, powers: Range, emit: fn([Reading])) {
   method: search.Method = if powers == everything { :scan } else { :mapping }
   _ = search.run(database, Query { powers }, method, emit)

@@ -12,6 +12,7 @@ fn commit(readings: [Reading]) -> Manifest {
   change("db", (edit opened, edit free) => add(edit opened, edit free, readings.map(without_id)))
   view("db", opened => {
     audit.check(opened)
+    expect opened.manifest.exceptions.rows() * 5 <= opened.manifest.readings.rows()
     copy opened.manifest
   })
 }
@@ -109,6 +110,32 @@ test "a band that becomes wasteful is split, and bands elsewhere are left alone"
   expect before.mapping.bands.count(band => band.powers.overlaps(crowded)) == 1
   expect after.mapping.bands.count(band => band.powers.overlaps(crowded)) >= 4
   expect band_for(after, 1000) == band_for(before, 1000)
+}
+
+test "when the columns stop moving together, bands merge instead of listing every row" {
+  before = straight_line()
+  var rng = random.new(1), after = before
+  for _ in 0..10 {
+    unrelated = List.filled_by(200, at => reading_of(0, whole(at * 10), whole(rng.below(2000))))
+    after = commit(unrelated)
+  }
+
+  expect after.mapping.bands.size * 4 < before.mapping.bands.size
+}
+
+test "a mapping that can't keep its exceptions few gives way to one band" {
+  create("db", 4096)
+
+  // Noise at three scales. Each split lists only a few more readings, but together they add up.
+  var rng = random.new(1)
+  readings = List.filled_by(16_000, at => {
+    spread = [16_000, 4000, 1000].get(at % 10) else 1
+    reading_of(0, whole(at), whole(at - at % spread + rng.below(spread)))
+  })
+
+  manifest = commit(readings)
+  expect manifest.mapping.bands.map(band => band.speeds) == [[everything]]
+  expect manifest.exceptions.rows() == 0
 }
 
 test "small inserts reuse the pages that earlier ones freed" {
