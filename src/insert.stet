@@ -1,4 +1,5 @@
 // Adds readings to a database, and keeps the mapping and the exception list in step with them.
+import random
 import ./database { Database }
 import ./layout { Layout, Leaf }
 import ./learn { Learner, Point }
@@ -64,15 +65,24 @@ fn is_stale(band: Band, layout: Layout) -> Bool { 4 * layout.cost_of(band) > 5 *
 // A mapping with new bands for `powers`, and all the exceptions in that range.
 data Relearned { powers: Range, mapping: Mapping, exceptions: List<Reading> }
 
-fn relearn(database: Database, powers: Range, layout: Layout) -> Relearned {
-  var points = List<Point>()
+// Learns from a sample of about `max_points` readings at most, so that its memory stays bounded.
+// That has to leave many points for each band, or the gaps between them fill with exceptions.
+fn relearn(
+  database: Database,
+  powers: Range,
+  layout: Layout,
+  max_points: Int = 500_000,
+) -> Relearned {
+  old_bands = database.manifest.mapping.bands.filter(band => powers.contains(band.powers))
+  weight = 1 + old_bands.sum(band => band.rows) / max_points
+  var points = List<Point>(), rng = random.new(layout.rows())
   each_stored(database, powers, readings => {
-    for reading in readings {
-      points.push(Point { speed: reading.speed, power: reading.power })
+    for row in readings {
+      if rng.below(weight) == 0 { points.push(Point { speed: row.speed, power: row.power }) }
     }
   })
 
-  bands = Learner { layout, weight: 1 }.bands_for(powers, points)
+  bands = Learner { layout, weight }.bands_for(powers, points)
   readmit(database, powers, database.manifest.mapping.with_bands(powers, bands))
 }
 

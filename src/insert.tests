@@ -138,6 +138,18 @@ test "a mapping that can't keep its exceptions few gives way to one band" {
   expect manifest.exceptions.rows() == 0
 }
 
+test "bands that are learned from a sample still account for every reading" {
+  create("db", 4096)
+  before = commit(List.filled_by(8000, at => reading_of(0, whole(at), whole(at))))
+  change("db", (edit opened, edit free) => {
+    layout = layout_of(opened)
+    install(edit opened, edit free, relearn(opened, everything, layout, max_points: 3000), layout)
+  })
+
+  after = commit([])
+  expect after.mapping != before.mapping and after.mapping.bands.size > 30
+}
+
 test "small inserts reuse the pages that earlier ones freed" {
   _ = straight_line()
   size_before = Fs.files["db/gust.pages"].size

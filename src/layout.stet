@@ -26,8 +26,9 @@ pub fn Layout.new(take leaves: List<Leaf>) -> Layout {
 pub fn Layout.rows(self) -> Int { @rows_before[@leaves.size] }
 pub fn Layout.rows_per_page(self) -> Int { @rows() / @leaves.size }
 
-// Each range is charged a page, for the descent to it and for its space in the mapping.
-pub fn Layout.range_cost(self) -> Int { @rows_per_page() }
+// Each range is charged a page, for the descent to it and for its space in the mapping. In a large
+// table it's charged more, so that chance clusters of outliers don't each get one.
+pub fn Layout.range_cost(self) -> Int { max(@rows_per_page(), @rows() / 2000) }
 
 // The position of the first row that's read for a range that starts at this speed.
 pub fn Layout.start_of(self, speed: Measure) -> Int {
