@@ -164,10 +164,15 @@ fn Update.write_leaves(self, edit free: FreePages, readings: [Reading]) -> List<
   var links = List<Link>(), rest = readings
   while not rest.is_empty() {
     capacity = @capacity(rest.size, count => :leaf(rest[..count]))
-    count = even_share(rest.size, capacity)
+
+    // New readings go after their equals, so a page that ends partway through one key's readings
+    // may never get another. Such a page is filled now.
+    first_key = @order.key(rest[0])
+    equals = rest[..capacity].partition_point(reading => @order.key(reading) == first_key)
+    count = max(even_share(rest.size, capacity), equals)
     links.push(Link {
       address: @pager.write(edit free, bytes.encode(Node.leaf(copy rest[..count]))),
-      keys: Range { low: @order.key(rest[0]), high: @order.key(rest[count - 1]) },
+      keys: Range { low: first_key, high: @order.key(rest[count - 1]) },
       rows: count,
       pages: 1,
     })

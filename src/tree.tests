@@ -52,6 +52,16 @@ test "adding one reading only writes the path to its leaf" {
   expect pages_before > 60 and free.taken.size - pages_before <= 5
 }
 
+test "pages fill up when many small batches repeat a few keys" {
+  pager = Pager(io.open_to_write("pages"), 512)
+  readings = List.filled_by(1500, i => reading_of(i, whole(i % 3), 0))
+  var at_once = Tree { order: :speed }, bit_by_bit = Tree { order: :speed }
+  var free = FreePages.all_but([])
+  at_once.update(pager, edit free, readings)
+  for batch in readings.chunks(15) { bit_by_bit.update(pager, edit free, copy batch) }
+  expect bit_by_bit.pages() <= at_once.pages() * 6 / 5
+}
+
 test "the largest readings fit in the smallest pages" {
   pager = Pager(io.open_to_write("pages"), 256)
   largest = Reading {
