@@ -21,6 +21,9 @@ pub data Database { pager: Pager, manifest: Manifest }
 
 pub type FolderError = no_database | has_database
 
+// Saving the manifest failed, perhaps after it had replaced the old one.
+pub data CommitInDoubt { cause: io.Error }
+
 fn manifest_path(folder: Path) -> Path { "{folder}/gust.manifest" }
 fn pages_path(folder: Path) -> Path { "{folder}/gust.pages" }
 
@@ -69,7 +72,7 @@ fn Database.commit(self, folder: Path) {
   claim if succeeds { io.save(durable: true) returned _ }
 
   @pager.sync()
-  save_manifest(folder, @manifest)
+  save_manifest(folder, @manifest) catch cause { fail CommitInDoubt { cause } }
 }
 
 // There's no saved list of free pages, so a kill can't leak one.

@@ -118,7 +118,10 @@ table Failure | exit_code: u8 {
   refused     | 1
   file_error  | 3
   damaged     | 4
+  in_doubt    | 5
 }
+
+const in_doubt_advice = "The batch may be stored, so run check for a count before you try again"
 
 fn Failure.report(self, message: Str) -> u8 {
   io.report(@exit_code, "gust: {system.unquoted_line(message)}")
@@ -135,6 +138,7 @@ fn main() -> u8 {
       database.FolderError(:has_database) =>
         Failure.refused.report("that folder already has a database")
       io.Error(problem) => Failure.file_error.report("{problem}")
+      database.CommitInDoubt(doubt) => Failure.in_doubt.report("{doubt.cause}. {in_doubt_advice}")
       Damaged(damage) => Failure.damaged.report("the database is damaged: {damage.problem}")
     }
   }

@@ -120,6 +120,36 @@ test "whatever fails, an insert and its mapping are stored whole or not at all" 
   })
 }
 
+// Leaves free pages to reuse, and in more.csv a batch that adds exceptions and changes a few bands.
+fn with_used_database(scene: fn()) {
+  with_database(() => {
+    expect run_command("insert db", input: run_command("sample 150").stdout).exit_code == 0
+    expect run_command("insert db two.csv").exit_code == 0
+    curtailed = "A03,2027-01-01T00:00:00Z,16,1000\n"
+    write_file("more.csv", input_header + curtailed.repeat(6) + "A04,2027-01-01T00:00:00Z,1,8000\n")
+    scene()
+  })
+}
+
+test "whatever fails, an insert that reuses pages keeps every reading covered" with scenarios {
+  with_used_database(() => {
+    reads: List<Text> = ["search db --power ..1000 --plan mapping", "bands db", "check db"]
+    check_all_or_nothing("insert db more.csv", reads: reads)
+  })
+}
+
+test "a failed insert says so if its batch may be stored" with scenarios {
+  with_database(() => {
+    outcome = simulate(only: [:error], () => run_command("insert db two.csv"))
+    is_stored = run_command("check db").stdout.starts_with("ok: 4 readings")
+    if outcome.exit_code == 5 {
+      expect outcome.stderr.contains(in_doubt_advice)
+    } else {
+      expect outcome.exit_code == if is_stored { 0 } else { 3 }
+    }
+  })
+}
+
 table Concurrent | arguments: Str {
   insert         | "insert db two.csv"
   search         | "search db"
