@@ -51,6 +51,9 @@ pub fn change<T: Owned, E>(
   folder: Path,
   apply: fn(edit Database, edit FreePages) -> T fails E | io.Error | Damaged,
 ) -> T {
+  claim before io.open_to_write(_, _, _) { io.sync returned _ }
+  claim if succeeds { Database.commit returned _ }
+
   _lock = lock_existing(folder, shared: false)
   manifest = load_manifest(folder)
 
