@@ -14,3 +14,20 @@
 4. The planner scans when the mapping is estimated to read more pages, and only then.
 5. The exception list never grows into another full index.
 6. A damaged file is reported, and never gives a wrong answer.
+
+## Other rules
+- Readings can be added, but not changed or removed.
+- One bad line refuses the whole batch. Extra columns are ignored, including `id`.
+- Speed and power are exact, with up to three decimal places, and may be negative. A finer number is
+  refused, and not rounded.
+- A turbine's name is 1 to 64 bytes, so that a reading fits in the smallest page.
+- Pages are 4,096 bytes, unless `create --page-size` chooses from 256 to 65,536.
+- Ids count from 1 in the order of insertion. Matches are printed in that order, with times in UTC.
+- A range includes both ends. With `--speed`, a scan reads only that part of the table.
+- A wasted row is one that was read and not returned. The report leaves out the manifest, and the
+  few branch pages that the planner looks at.
+- If exceptions pass a fifth of the table, it's all learned again. If they're still over a sixth,
+  one band covers everything, and searches gain nothing until the table has grown by a quarter.
+- Searches can run together. An insert waits for them, and they wait for it.
+- The page file can be up to about twice the size of its contents after a large batch. Later inserts
+  reuse that space.
