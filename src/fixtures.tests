@@ -27,3 +27,17 @@ pub fn without_id(reading: Reading) -> NewReading {
 pub fn sample_batch(count: u32, seed: Int) -> List<NewReading> {
   sample.readings(count, seed).map(without_id)
 }
+
+// Power equals speed, but for every tenth reading. In pages of 256 bytes, the table has three
+// levels and the exception list two.
+pub fn line_with_outliers() -> List<Reading> {
+  List.filled_by(300, at => {
+    reading_of(at + 1, whole(at), whole(if at % 10 == 5 { (at * 7 + 100) % 300 } else { at }))
+  })
+}
+
+pub fn as_csv(readings: [Reading]) -> Text {
+  var written = List<u8>()
+  reading.write_csv(readings, bytes => written.extend(bytes))
+  written.utf8_lossy()
+}

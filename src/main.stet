@@ -69,6 +69,16 @@ fn read_batch(file: Path?) -> List<reading.NewReading> {
 type NotUtf8 {}
 
 fn run_search(folder: Path, options: SearchOptions) {
+  // Unless it's overruled, a search scans exactly when the mapping is estimated to read more pages.
+  claim before search.run(_, searched, method, _) {
+    if options.plan is some(forced) {
+      method == forced
+    } else {
+      last search.estimate(query: searched) returned pages
+        and (method == :scan) == (pages.mapping_pages > pages.scan_pages)
+    }
+  }
+
   query = Query { powers: options.power else everything, speeds: options.speed else everything }
 
   // Nothing is printed until the search is over, so damage can't leave part of an answer, and a

@@ -2,6 +2,7 @@
 import server/scenarios {
   CommandResult, check_all_or_nothing, check_concurrent, read_file_bytes, run_command, write_file,
 }
+import ./fixtures { as_csv, line_with_outliers }
 
 const input_header = "turbine,time,speed,power\n"
 const output_header = "id,turbine,time,speed,power\n"
@@ -15,6 +16,16 @@ fn with_database(scene: fn()) {
     expect run_command("create db --page-size 256") == CommandResult {}
     expect run_command("insert db two.csv")
       == CommandResult { stdout: "inserted 2 readings, 2 in all\n" }
+    scene()
+  })
+}
+
+// Starts with a database in the folder db, whose table and exception list both have branches.
+fn with_farm(scene: fn()) {
+  scenarios.run(main, autostart: false, () => {
+    write_file("farm.csv", as_csv(line_with_outliers()))
+    expect run_command("create db --page-size 256") == CommandResult {}
+    expect run_command("insert db farm.csv").exit_code == 0
     scene()
   })
 }
@@ -60,6 +71,33 @@ test "a search reports its plan, its matches and its wasted reads" with scenario
     expect run_command("search db --power 9000.. --plan scan").stderr
       .contains("wasted: 2 rows, and 1 page with no match")
     expect run_command("search db --power 5..1").exit_code == 2
+  })
+}
+
+// The numbers on the report's line that has this label.
+fn numbers_at(label: Str, report: Str) -> List<Int> {
+  line = report.lines().first_where(line => line.starts_with(label)) else panic("no {label} line")
+  line.words().filter_map(word => word.to_int())
+}
+
+test "a search scans just when the mapping is estimated to read more pages" with scenarios {
+  with_farm(() => {
+    (arguments, sign, plan) = each(
+      ("--power 100..120", -1, "mapping"),
+      ("--power 400.. --speed 400..", 0, "mapping"),
+      ("--power 0..300", 1, "scan"),
+      ("--speed 100..120", 1, "scan"),
+    )
+
+    report = run_command("search db {arguments} --count").stdout
+    [by_mapping, by_scan] = numbers_at("plan:", report) else panic("there are two estimates")
+    expect (by_mapping - by_scan).sign() == sign and report.starts_with("plan: {plan} ")
+    expect numbers_at("read:", report)[1] == min(by_mapping, by_scan)
+
+    for (forced, pages) in [("mapping", by_mapping), ("scan", by_scan)] {
+      overruled = run_command("search db {arguments} --count --plan {forced}").stdout
+      expect overruled.starts_with("plan: {forced} ") and numbers_at("read:", overruled)[1] == pages
+    }
   })
 }
 

@@ -1,10 +1,6 @@
-const header = "turbine,time,speed,power\n"
+import ./fixtures { as_csv }
 
-fn as_csv(readings: [Reading]) -> Text {
-  var written = List<u8>()
-  write_csv(readings, bytes => written.extend(bytes))
-  written.utf8_lossy()
-}
+const header = "turbine,time,speed,power\n"
 
 fn refused_cell(text: Str) -> (Int, Text)? {
   _ = parse_csv(text) catch csv.RecordError(e) { return (e.line, e.column) }
