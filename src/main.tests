@@ -74,6 +74,19 @@ test "a search reports its plan, its matches and its wasted reads" with scenario
   })
 }
 
+test "the exception list's rows and pages are among the wasted reads" with scenarios {
+  with_farm(() => {
+    expect run_command("search db --power 101..103 --count").stdout == """
+      plan: mapping (estimated 5 pages by mapping, 27 pages by scan)
+      speeds: 96.000..104.000
+      matches: 3 (0 from the exception list)
+      read: 26 rows in 5 pages
+      wasted: 23 rows, and 1 page with no match
+
+      """
+  })
+}
+
 // The numbers on the report's line that has this label.
 fn numbers_at(label: Str, report: Str) -> List<Int> {
   line = report.lines().first_where(line => line.starts_with(label)) else panic("no {label} line")

@@ -1,8 +1,10 @@
 import system { FakeDisk }
 import ./database { change, create, view }
-import ./fixtures { between, sample_batch }
+import ./fixtures { between, line_with_outliers, sample_batch, without_id }
 import ./insert
+import ./range { everything }
 import ./sample
+import ./tree { Tree }
 
 with Fs, Disk, FileInfo, FileControl = FakeDisk.new()
 
@@ -44,4 +46,49 @@ test "the planner scans if the ranges take in the whole table, or power doesn't 
   (method, pages, _) =
     planned(each(Query { powers: between(0, 9000) }, Query { speeds: between(5, 6) }))
   expect method == :scan and pages.mapping_pages > pages.scan_pages
+}
+
+// The readings in each of the tree's leaves that's on one of these pages.
+fn leaves_on(pages: [Int], tree: Tree, opened: Database) -> List<List<Reading>> {
+  links = tree.links(opened.pager).filter(link => link.is_leaf() and pages.has(link.address.page))
+  links.map(link => {
+    var rows = List<Reading>()
+    _ = Tree { ..tree, root: link }.each_leaf(opened.pager, [everything], leaf => rows.extend(leaf))
+    rows
+  })
+}
+
+test "a report counts what the disk was asked for, in the table and in the exception list" {
+  create("db", 256)
+  batch = line_with_outliers().map(without_id)
+  change("db", (edit opened, edit free) => insert.add(edit opened, edit free, batch))
+
+  method = each(Method.all)
+  query = Query {
+    powers: each(between(101, 103), between(100, 180), between(400, 500), everything),
+    speeds: each(between(0, 120), everything),
+  }
+
+  view("db", opened => {
+    expect opened.manifest.exceptions.pages() > 2
+    earlier_reads = Disk.read_at.calls.size
+    report = run(opened, query, method, _ => {})
+    pages = Disk.read_at.calls[earlier_reads..].map(call => call.args.at / 256)
+    table = leaves_on(pages, opened.manifest.readings, opened)
+    listed = leaves_on(pages, opened.manifest.exceptions, opened)
+
+    // A match is credited to the table if its speed was searched there.
+    matches = query.filter(line_with_outliers())
+    by_speed = matches.filter(row => report.speeds.any(speeds => speeds.has(row.speed)))
+    by_list = matches.filter(row => not by_speed.has(row))
+    expect report == Report {
+      speeds: report.speeds,
+      matches: matches.size,
+      from_exceptions: by_list.size,
+      rows_read: (table + listed).sum(leaf => leaf.size),
+      pages_read: pages.size,
+      wasted_pages: table.count(leaf => not leaf.any(row => by_speed.has(row)))
+        + listed.count(leaf => not leaf.any(row => by_list.has(row))),
+    }
+  })
 }
