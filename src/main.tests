@@ -2,6 +2,7 @@
 import server/scenarios {
   CommandResult, check_all_or_nothing, check_concurrent, read_file_bytes, run_command, write_file,
 }
+import sim
 import ./fixtures { as_csv, line_with_outliers }
 
 const input_header = "turbine,time,speed,power\n"
@@ -212,4 +213,28 @@ test "two commands at once act as if one ran after the other" (
   second: Concurrent,
 ) with scenarios {
   with_database(() => check_concurrent(first.arguments, second.arguments, reads: ["search db"]))
+}
+
+// The first insert frees pages that the reader is yet to read, and the second would write over
+// them.
+test "a reader that overlaps two inserts sees one version, whole" with scenarios {
+  with_database(() => {
+    reader = each("search db", "check db")
+    before = run_command(reader)
+    last_operation = 20
+    operation = each(1..=last_operation)
+    (seen, inserts) = sim.pause_at_file_operation(
+      operation,
+      1s,
+      () => run_command(reader),
+      _ => [run_command("insert db two.csv").stdout, run_command("insert db two.csv").stdout],
+    )
+
+    if inserts is some(printed) {
+      expect operation < last_operation  // Or else later operations aren't tried.
+      expect printed == ["inserted 2 readings, 4 in all\n", "inserted 2 readings, 6 in all\n"]
+    }
+
+    expect seen.exit_code == 0 and (seen == before or seen == run_command(reader))
+  })
 }
