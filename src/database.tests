@@ -13,3 +13,14 @@ test "a view keeps out only changes, and a change keeps out everything, until it
   expect change("db", (edit _opened, edit _free) => not can_lock(shared: true))
   expect can_lock(shared: false)
 }
+
+test "a change to any bit of the manifest is reported" {
+  create("db", 256)
+  intact = copy Fs.files["db/gust.manifest"]
+  for bit in 0..intact.size * 8 {
+    var contents = copy intact
+    contents[bit / 8] ^= u8(1 << (bit % 8))
+    io.save("db/gust.manifest", contents)
+    expect load_manifest("db") fails Damaged { problem: "the manifest fails its checksum" }
+  }
+}

@@ -102,6 +102,8 @@ fn run_search(folder: Path, options: SearchOptions) {
 }
 
 fn run_check(folder: Path) {
+  claim before Console.print(_) { audit.check returned _ }
+
   summary = database.view(folder, opened => {
     audit.check(opened)
     show.summary(opened.manifest)

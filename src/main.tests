@@ -1,9 +1,10 @@
 // These tests run the real command on a simulated machine.
 import server/scenarios {
-  CommandResult, check_all_or_nothing, check_concurrent, read_file_bytes, run_command, write_file,
+  CommandResult, check_all_or_nothing, check_concurrent, main_host, read_file_bytes, run_command,
+  write_file,
 }
 import sim
-import ./fixtures { as_csv, line_with_outliers }
+import ./fixtures { as_csv, between, line_with_outliers }
 
 const input_header = "turbine,time,speed,power\n"
 const output_header = "id,turbine,time,speed,power\n"
@@ -158,6 +159,69 @@ test "a damaged file is reported, and no rows are printed" with scenarios {
     expect run_command("search db") == damaged
     expect run_command("check db") == damaged
     expect run_command("insert db two.csv") == damaged
+  })
+}
+
+type Damage = flipped_bit | zeroed | misplaced
+
+fn Damage.apply(self, edit file: List<u8>, page: Int) {
+  start = page * 256
+  match self {
+    :flipped_bit => file[start + 10] ^= 1
+    :zeroed => for at in start..start + 256 { file[at] = 0 }
+    :misplaced => for at in start..start + 256 { file[at] = file[(at + 256) % file.size] }
+  }
+}
+
+test "check finds damage in any page, and a search reports it or is exact" with scenarios {
+  with_farm(() => {
+    expect run_command("check db").stdout
+      == "ok: 300 readings in 27 pages, 27 bands, 24 exceptions in 3 pages\n"
+    intact = read_file_bytes("db/gust.pages") else panic("the database has this file")
+    expect intact.size == (27 + 3) * 256
+
+    damage = each(Damage.all)
+    command = "search db --power 100..180 --plan {each("mapping", "scan")}"
+    answer = run_command(command)
+    var refusals = 0
+    for page in 0..intact.size / 256 {
+      var contents = copy intact
+      damage.apply(edit contents, page)
+      write_file("db/gust.pages", contents)
+      reported = failure(4, "the database is damaged: page {page} fails its checksum")
+      expect run_command("check db") == reported
+
+      searched = run_command(command)
+      if searched == reported { refusals += 1 } else { expect searched == answer }
+    }
+
+    expect refusals >= numbers_at("read:", answer.stderr)[1]
+  })
+}
+
+test "a file that's cut short is reported, and an insert leaves it alone" with scenarios {
+  with_farm(() => {
+    name = each("db/gust.pages", "db/gust.manifest")
+    intact = read_file_bytes(name) else panic("the database has this file")
+    cut = intact[..each(0, 3, 4, intact.size / 2, intact.size - 1)]
+    write_file(name, cut)
+    for command in ["check db", "search db --plan mapping", "insert db farm.csv"] {
+      refused = run_command(command)
+      expect refused.exit_code == 4 and refused.stdout == ""
+    }
+
+    expect read_file_bytes(name) == cut
+  })
+}
+
+test "check finds a lost exception, though every checksum is right" with scenarios {
+  with_farm(() => {
+    main_host().run_function(() => database.change("db", (edit opened, edit free) => {
+      opened.manifest.exceptions.update(opened.pager, edit free, [], removed: between(135, 135))
+    }))
+
+    problem = "the exception list doesn't match the readings outside the ranges"
+    expect run_command("check db") == failure(4, "the database is damaged: {problem}")
   })
 }
 
