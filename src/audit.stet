@@ -24,8 +24,8 @@ pub fn check(database: Database) {
 }
 
 fn read_checked(tree: Tree, pager: Pager, visit: fn([Reading])) {
-  var previous = everything.low, is_sorted = true, rows = 0
-  pages = tree.each_leaf(pager, [everything], leaf => {
+  var previous = everything.low, is_sorted = true, rows = 0, leaves = tree.leaves([everything])
+  while leaves.next(pager) is some(leaf) {
     for reading in leaf {
       if tree.order.key(reading) < previous { is_sorted = false }
       previous = tree.order.key(reading)
@@ -33,9 +33,9 @@ fn read_checked(tree: Tree, pager: Pager, visit: fn([Reading])) {
 
     rows += leaf.size
     visit(leaf)
-  })
+  }
 
-  if not is_sorted or rows != tree.rows() or pages != tree.pages() {
+  if not is_sorted or rows != tree.rows() or leaves.pages_read != tree.pages() {
     fail Damaged { problem: "the tree by {tree.order.name} is out of order or miscounted" }
   }
 }

@@ -1,6 +1,6 @@
 // Adds readings to a database, and keeps the mapping and the exception list in step with them.
 import random
-import ./database { Database }
+import ./database { Database, Manifest }
 import ./layout { Layout, Leaf }
 import ./learn { Learner, Point }
 import ./mapping { Band, Mapping }
@@ -76,27 +76,27 @@ fn relearn(
   old_bands = database.manifest.mapping.bands.filter(band => powers.contains(band.powers))
   weight = 1 + old_bands.sum(band => band.rows) / max_points
   var points = List<Point>(), rng = random.new(layout.rows())
-  each_stored(database, powers, readings => {
+  var stored = find_stored(database.manifest, powers)
+  while stored.next(database.pager) is some(readings) {
     for row in readings {
       if rng.below(weight) == 0 { points.push(Point { speed: row.speed, power: row.power }) }
     }
-  })
+  }
 
   bands = Learner { layout, weight }.bands_for(powers, points)
   readmit(database, powers, database.manifest.mapping.with_bands(powers, bands))
 }
 
 fn readmit(database: Database, powers: Range, take mapping: Mapping) -> Relearned {
-  var exceptions = List<Reading>()
-  each_stored(database, powers, readings => exceptions.append(mapping.admit(readings)))
+  var exceptions = List<Reading>(), stored = find_stored(database.manifest, powers)
+  while stored.next(database.pager) is some(readings) { exceptions.append(mapping.admit(readings)) }
   Relearned { powers, mapping, exceptions }
 }
 
 // The old bands find their own readings, so learning a few of them doesn't take a scan. Learning
 // them all must scan, since `start_over` runs when the exception list may be incomplete.
-fn each_stored(database: Database, powers: Range, emit: fn([Reading])) {
-  method: search.Method = if powers == everything { :scan } else { :mapping }
-  _ = search.run(database, Query { powers }, method, emit)
+fn find_stored(manifest: Manifest, powers: Range) -> search.Search {
+  search.start(manifest, Query { powers }, if powers == everything { :scan } else { :mapping })
 }
 
 fn install(

@@ -1,7 +1,7 @@
 import random
 import system { FakeDisk }
 import ./audit
-import ./database { Manifest, change, create, view }
+import ./database { change, create, view }
 import ./fixtures { between, reading_of, whole, without_id }
 import ./range { Measure }
 
@@ -70,9 +70,8 @@ fn expect_search_agrees(query: Query, model: [Reading]) {
     .filter(row => speeds.low <= row.speed <= speeds.high)
   view("db", opened => {
     for method in search.Method.all {
-      var found = List<Reading>()
-      report = search.run(opened, query, method, rows => found.extend(rows))
-      expect found.sorted_by(row => row.id) == expected
+      search.Answer { matches, report } = search.run(opened, query, method)
+      expect matches.sorted_by(row => row.id) == expected
       expect report.pages_read == search.estimate(opened, query).pages_for(method)
     }
   })

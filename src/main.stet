@@ -83,13 +83,11 @@ fn run_search(folder: Path, options: SearchOptions) {
 
   // Nothing is printed until the search is over, so damage can't leave part of an answer, and a
   // slow reader doesn't hold the lock.
-  var found = List<Reading>()
-  report = database.view(folder, opened => {
+  var (found, report) = database.view(folder, opened => {
     estimate = search.estimate(opened, query)
     method = options.plan else estimate.best_method()
-    outcome =
-      search.run(opened, query, method, matches => if not options.count { found.extend(matches) })
-    show.search_report(method, estimate, outcome)
+    answer = search.run(opened, query, method, only_counts: options.count)
+    (answer.matches, show.search_report(method, estimate, answer.report))
   })
 
   if options.count {

@@ -1,8 +1,10 @@
 // Plans a search, and runs it.
-import ./database { Database }
+import ./database { Database, Manifest }
+import ./pager { Pager }
 import ./query { Query, Rewrite }
 import ./range { Range }
 import ./reading { Reading }
+import ./tree { Cursor }
 
 pub type Method = mapping | scan
 
@@ -52,40 +54,50 @@ fn Report.count_leaf(edit self, rows: Int, matches: Int) {
   if matches == 0 { @wasted_pages += 1 }
 }
 
-// Passes `emit` the matches, a page's worth at a time.
-pub fn run(database: Database, query: Query, method: Method, emit: fn([Reading])) -> Report {
-  match method {
-    :mapping => follow(database, query.rewrite(database.manifest.mapping), emit)
-    :scan => scan(database, query, emit)
+// A search that's under way. A scan keeps the query's own speeds, and reads no exceptions.
+pub type Search { rewrite: Rewrite, table: Cursor, exceptions: Cursor, counts: Report }
+
+pub fn start(manifest: Manifest, query: Query, method: Method) -> Search {
+  (rewrite, powers): (Rewrite, List<Range>) = match method {
+    :mapping => (query.rewrite(manifest.mapping), [query.powers])
+    :scan => (Rewrite { query, speeds: [query.speeds] }, [])
+  }
+
+  Search {
+    table: manifest.readings.leaves(rewrite.speeds),
+    exceptions: manifest.exceptions.leaves(powers),
+    counts: Report { speeds: rewrite.speeds },
+    rewrite,
   }
 }
 
-fn scan(database: Database, query: Query, emit: fn([Reading])) -> Report {
-  var report = Report { speeds: [query.speeds] }
-  pages_read = database.manifest.readings.each_leaf(database.pager, [query.speeds], leaf => {
-    found = query.filter(leaf)
-    report.count_leaf(leaf.size, found.size)
-    emit(found)
-  })
+// The matches in the next leaf, or none when the search is over.
+pub fn Search.next(edit self, pager: Pager) -> List<Reading>? {
+  if @table.next(pager) is some(leaf) {
+    found = @rewrite.filter_table(leaf)
+    @counts.count_leaf(leaf.size, found.size)
+    return found
+  }
 
-  Report { ..report, pages_read }
+  leaf = try @exceptions.next(pager)
+  found = @rewrite.filter_exceptions(leaf)
+  @counts.count_leaf(leaf.size, found.size)
+  @counts.from_exceptions += found.size
+  found
 }
 
-fn follow(database: Database, rewrite: Rewrite, emit: fn([Reading])) -> Report {
-  Database { pager, manifest } = database
-  var report = Report { speeds: rewrite.speeds }
-  table_pages = manifest.readings.each_leaf(pager, rewrite.speeds, leaf => {
-    found = rewrite.filter_table(leaf)
-    report.count_leaf(leaf.size, found.size)
-    emit(found)
-  })
+pub fn Search.report(self) -> Report {
+  Report { ..@counts, pages_read: @table.pages_read + @exceptions.pages_read }
+}
 
-  exception_pages = manifest.exceptions.each_leaf(pager, [rewrite.query.powers], leaf => {
-    found = rewrite.filter_exceptions(leaf)
-    report.count_leaf(leaf.size, found.size)
-    report.from_exceptions += found.size
-    emit(found)
-  })
+pub data Answer { matches: List<Reading>, report: Report }
 
-  Report { ..report, pages_read: table_pages + exception_pages }
+// Runs a search to its end. If it only counts, its memory doesn't grow with the matches.
+pub fn run(database: Database, query: Query, method: Method, only_counts: Bool = false) -> Answer {
+  var search = start(database.manifest, query, method), matches = List<Reading>()
+  while search.next(database.pager) is some(found) {
+    if not only_counts { matches.append(found) }
+  }
+
+  Answer { matches, report: search.report() }
 }

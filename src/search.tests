@@ -20,8 +20,7 @@ fn planned(query: Query) -> (Method, Estimate, Report) {
   view("db", opened => {
     pages = estimate(opened, query)
     method = pages.best_method()
-    var found = List<Reading>()
-    report = run(opened, query, method, matches => found.extend(matches))
+    Answer { matches: found, report } = run(opened, query, method)
     expect found.sorted_by(reading => reading.id) == query.filter(sample.readings(farm_rows, 1))
     expect report.matches == found.size and report.pages_read == pages.pages_for(method)
     (method, pages, report)
@@ -52,9 +51,8 @@ test "the planner scans if the ranges take in the whole table, or power doesn't 
 fn leaves_on(pages: [Int], tree: Tree, opened: Database) -> List<List<Reading>> {
   links = tree.links(opened.pager).filter(link => link.is_leaf() and pages.has(link.address.page))
   links.map(link => {
-    var rows = List<Reading>()
-    _ = Tree { ..tree, root: link }.each_leaf(opened.pager, [everything], leaf => rows.extend(leaf))
-    rows
+    var leaves = Tree { ..tree, root: link }.leaves([everything])
+    leaves.next(opened.pager) else panic("the link is to a leaf")
   })
 }
 
@@ -72,7 +70,7 @@ test "a report counts what the disk was asked for, in the table and in the excep
   view("db", opened => {
     expect opened.manifest.exceptions.pages() > 2
     earlier_reads = Disk.read_at.calls.size
-    report = run(opened, query, method, _ => {})
+    report = run(opened, query, method, only_counts: true).report
     pages = Disk.read_at.calls[earlier_reads..].map(call => call.args.at / 256)
     table = leaves_on(pages, opened.manifest.readings, opened)
     listed = leaves_on(pages, opened.manifest.exceptions, opened)

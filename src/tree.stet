@@ -30,64 +30,72 @@ pub data Tree { order: Column, root: Link? = none }
 pub fn Tree.rows(self) -> Int { @root?.rows else 0 }
 pub fn Tree.pages(self) -> Int { @root?.pages else 0 }
 
-// Passes `visit` each leaf that may have a key in `ranges`, once and in order. Returns the number
-// of pages that it read.
-pub fn Tree.each_leaf(self, pager: Pager, ranges: [Range], visit: fn([Reading])) -> Int {
-  var pages_read = 0
-  @walk(pager, visit, link => {
-    is_wanted = link.overlaps(ranges)
-    if is_wanted { pages_read += 1 }
-    is_wanted
-  })
-
-  pages_read
+// Goes through the leaves that may have a key in `ranges`, once each and in order.
+pub type Cursor {
+  pub readonly order: Column,
+  pub readonly ranges: List<Range>,
+  pending: List<Link>,  // The next is the last.
+  pub readonly pages_read: Int = 0,
 }
 
-// How many pages `each_leaf` would read. This only reads the branches at the ranges' ends.
+pub fn Tree.leaves(self, ranges: [Range]) -> Cursor {
+  Cursor { order: @order, ranges, pending: @roots() }
+}
+
+pub fn Cursor.next(edit self, pager: Pager) -> List<Reading>? {
+  while @pending.pop() is some(link) {
+    if not link.overlaps(@ranges) { continue }
+    @pages_read += 1
+    match read_node(pager, link.address) {
+      :leaf(readings) => return readings
+      :branch(children) => @pending.append(children.reversed())
+    }
+  }
+
+  none
+}
+
+// How many pages a cursor would read. This only reads the branches at the ranges' ends.
 pub fn Tree.pages_to_read(self, pager: Pager, ranges: [Range]) -> Int {
   var pages = 0
-  @walk(
-    pager,
-    _ => {},
-    link => {
-      if not link.overlaps(ranges) { return false }
-      is_read_whole = link.is_leaf() or ranges.any(range => range.contains(link.keys))
-      pages += if is_read_whole { link.pages } else { 1 }
-      not is_read_whole
-    },
-  )
+  @walk(pager, link => {
+    if not link.overlaps(ranges) { return false }
+    is_read_whole = link.is_leaf() or ranges.any(range => range.contains(link.keys))
+    pages += if is_read_whole { link.pages } else { 1 }
+    not is_read_whole
+  })
+
   pages
 }
 
 // The link to every page, with the leaves in order. This reads all the branches, and no leaf.
 pub fn Tree.links(self, pager: Pager) -> List<Link> {
   var links = List<Link>()
-  @walk(
-    pager,
-    _ => {},
-    link => {
-      links.push(link)
-      not link.is_leaf()
-    },
-  )
+  @walk(pager, link => {
+    links.push(link)
+    not link.is_leaf()
+  })
+
   links
 }
 
-// Goes through the tree in order, reading only the nodes that `should_read` asks for.
-fn Tree.walk(self, pager: Pager, visit: fn([Reading]), should_read: fn(Link) -> Bool) {
-  var pending: List<Link> = if @root is some(root) { [root] } else { [] }
+// Goes through the links in order, and below those that `should_enter` asks for.
+fn Tree.walk(self, pager: Pager, should_enter: fn(Link) -> Bool) {
+  var pending = @roots()
   while pending.pop() is some(link) {
-    if not should_read(link) { continue }
-    match read_node(pager, link) {
-      :leaf(readings) => visit(readings)
-      :branch(children) => for child in reverse children { pending.push(child) }
+    if should_enter(link) and read_node(pager, link.address) is :branch(children) {
+      pending.append(children.reversed())
     }
   }
 }
 
-fn read_node(pager: Pager, link: Link) -> Node {
-  bytes.try_decode<Node>(pager.read(link.address))
-    else fail Damaged { problem: "page {link.address.page} can't be decoded" }
+fn Tree.roots(self) -> List<Link> {
+  if @root is some(root) { [root] } else { [] }
+}
+
+fn read_node(pager: Pager, address: Address) -> Node {
+  bytes.try_decode<Node>(pager.read(address))
+    else fail Damaged { problem: "page {address.page} can't be decoded" }
 }
 
 // Removes the readings whose keys are in `removed`, and then adds `added`. It only writes to free
@@ -118,7 +126,7 @@ fn Update.rewrite(self, edit free: FreePages, link: Link, added: [Reading]) -> L
   loses_readings = @removed is some(removed) and removed.overlaps(link.keys)
   if added.is_empty() and not loses_readings { return [link] }
 
-  match read_node(@pager, link) {
+  match read_node(@pager, link.address) {
     :leaf(readings) => @rewrite_leaf(edit free, readings, added)
     :branch(children) => @rewrite_branch(edit free, children, added)
   }

@@ -12,9 +12,9 @@ data Step { added: u8, removed: (Speed, Speed)?, searched: (Speed, Speed) }
 type Steps = List<Step> where it.size <= 8
 
 fn Tree.readings_in(self, pager: Pager, keys: Range) -> List<Reading> {
-  var found = List<Reading>()
-  pages_read = @each_leaf(pager, [keys], leaf => found.extend(leaf))
-  expect pages_read == @pages_to_read(pager, [keys])
+  var found = List<Reading>(), leaves = @leaves([keys])
+  while leaves.next(pager) is some(leaf) { found.append(leaf) }
+  expect leaves.pages_read == @pages_to_read(pager, [keys])
   found.filter(reading => keys.has(reading.speed))
 }
 
