@@ -1,8 +1,10 @@
 // A copy-on-write B+ tree of readings. The table is one, ordered by speed, and the exception list
 // is another, ordered by power. Readings with equal keys stay in the order that they were added.
+part tree_model
+
 import bytes { Bytes }
 import ./pager { Address, Damaged, FreePages, Pager }
-import ./range { Measure, Range }
+import ./range { Measure, Range, any_has }
 import ./reading { Reading }
 
 pub type Column = speed | power
@@ -39,11 +41,48 @@ pub type Cursor {
 }
 
 pub fn Tree.leaves(self, ranges: [Range]) -> Cursor {
+  claim result.order == @order and result.ranges == ranges
+  claim every store: Store { result.is_sound(store) == @is_sound(store) }
+  claim every store: Store {
+    every reading: Reading {
+      result.copies_left(store, reading) == @contents(store).count_of(reading)
+    }
+  }
+
   Cursor { order: @order, ranges, pending: @roots() }
 }
 
 pub fn Cursor.next(edit self, pager: Pager) -> List<Reading>? {
+  claim @order == old @order and @ranges == old @ranges
+  claim if succeeds and result is none { @pending.is_empty() }
+
+  // The leaves that it skips have no key in the ranges, and no leaf is given twice.
+  claim every store: Store {
+    if succeeds and store.matches_disk() and (old self).is_sound(store) {
+      @is_sound(store) and every reading: Reading {
+        if any_has(@ranges, @order.key(reading)) {
+          (old self).copies_left(store, reading)
+            == (result else []).count_of(reading) + @copies_left(store, reading)
+        }
+      }
+    }
+  }
+
   while @pending.pop() is some(link) {
+    invariant every store: Store {
+      if store.matches_disk() and (old self).is_sound(store) { @is_sound(store) }
+    }
+
+    invariant every store: Store {
+      if store.matches_disk() and (old self).is_sound(store) {
+        every reading: Reading {
+          if any_has(@ranges, @order.key(reading)) {
+            (old self).copies_left(store, reading) == @copies_left(store, reading)
+          }
+        }
+      }
+    }
+
     if not link.overlaps(@ranges) { continue }
     @pages_read += 1
     match read_node(pager, link.address) {

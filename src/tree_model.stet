@@ -1,0 +1,101 @@
+// What a tree holds, in terms that claims can use.
+part of tree
+
+// The node that each address stands for. A proof can't see the disk, so the claims are about every
+// Store that agrees with the pages that were read. An address includes its page's checksum, so a
+// page that's reused gets a new one.
+pub spec type Store { nodes: SpecMap<Address, Node> }
+
+spec fn Store.node_at(self, address: Address) -> Node { @nodes.get(address) else :leaf([]) }
+
+pub spec fn Store.matches_disk(self) -> Bool {
+  every read_node(_, address) returned node { identical(@node_at(address), node) }
+}
+
+// All the readings in a subtree.
+spec fn Store.below(self, link: Link) -> [Reading] {
+  decreases (max(link.pages, 0), 1, 0)
+
+  match @node_at(link.address) {
+    :leaf(readings) => readings
+    :branch(children) => @below_children(link, children)
+  }
+}
+
+// A sound child has fewer pages than its parent. Leaving out any other makes the recursion end.
+spec fn Store.below_children(self, parent: Link, children: [Link]) -> [Reading] {
+  decreases (max(parent.pages, 0), 0, children.size)
+
+  last = children.last() else return []
+  @below_children(parent, children[..children.size - 1])
+    + if 0 < last.pages < parent.pages { @below(last) } else { [] }
+}
+
+spec fn Store.below_all(self, links: [Link]) -> [Reading] { links.flat_map(link => @below(link)) }
+
+// Whether this link, and each one below it, is true to the keys and the number of its readings.
+spec fn Store.is_sound(self, link: Link, order: Column) -> Bool {
+  decreases max(link.pages, 0)
+
+  link.pages > 0
+    and link.rows == @below(link).size
+    and (every reading in @below(link) { link.keys.has(order.key(reading)) })
+    and match @node_at(link.address) {
+      :leaf(_) => true
+      :branch(children) => every child in children {
+        0 < child.pages < link.pages and @is_sound(child, order)
+      }
+    }
+}
+
+spec fn Store.are_sound(self, links: [Link], order: Column) -> Bool {
+  every link in links { @is_sound(link, order) }
+}
+
+proof fn no_child_is_left_out(store: Store, parent: Link, children: [Link]) {
+  require every child in children { 0 < child.pages < parent.pages }
+
+  claim store.below_children(parent, children) == store.below_all(children)
+
+  if children.size > 0 {
+    no_child_is_left_out(store, parent, children[..children.size - 1])
+  }
+}
+
+proof fn copies_add_up(store: Store, links: [Link], reading: Reading) {
+  claim store.below_all(links).count_of(reading)
+    == links.sum(link => store.below(link).count_of(reading))
+}
+
+proof fn open_link(store: Store, link: Link, order: Column, reading: Reading) {
+  require store.is_sound(link, order)
+
+  about store.is_sound(link, order), store.below(link).count_of(reading)
+
+  claim if store.node_at(link.address) is :leaf(readings) { store.below(link) == readings }
+  claim if store.node_at(link.address) is :branch(children) {
+    store.below(link).count_of(reading)
+      == children.sum(child => store.below(child).count_of(reading))
+  }
+
+  claim if not link.keys.has(order.key(reading)) { store.below(link).count_of(reading) == 0 }
+
+  if store.node_at(link.address) is :branch(children) {
+    no_child_is_left_out(store, link, children)
+    copies_add_up(store, children, reading)
+  }
+}
+
+pub spec fn Cursor.is_sound(self, store: Store) -> Bool { store.are_sound(@pending, @order) }
+
+pub spec fn Cursor.copies_left(self, store: Store, reading: Reading) -> Int {
+  @pending.sum(link => store.below(link).count_of(reading))
+}
+
+pub spec fn Tree.is_sound(self, store: Store) -> Bool {
+  if @root is some(root) { store.is_sound(root, @order) } else { true }
+}
+
+pub spec fn Tree.contents(self, store: Store) -> [Reading] {
+  if @root is some(root) { store.below(root) } else { [] }
+}
