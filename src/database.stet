@@ -6,7 +6,8 @@ import crc
 import io
 import ./mapping { Mapping }
 import ./pager { Damaged, FreePages, PageSize, Pager }
-import ./tree { Tree }
+import ./reading { Reading }
+import ./tree { Store, Tree }
 
 pub data Manifest {
   page_size: PageSize,
@@ -16,6 +17,22 @@ pub data Manifest {
 }
 
 Manifest is Bytes { is_saved = true }
+
+// Each stored reading is covered by its band's ranges, or else is on the exception list, which has
+// nothing more.
+pub spec fn Manifest.is_exact(self, store: Store) -> Bool {
+  @has_sound_trees(store) and every reading: Reading {
+    @exceptions.contents(store).count_of(reading)
+      == if @mapping.covers(reading) { 0 } else { @readings.contents(store).count_of(reading) }
+  }
+}
+
+pub spec fn Manifest.has_sound_trees(self, store: Store) -> Bool {
+  @readings.order == :speed
+    and @readings.is_sound(store)
+    and @exceptions.order == :power
+    and @exceptions.is_sound(store)
+}
 
 pub data Database { pager: Pager, manifest: Manifest }
 

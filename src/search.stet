@@ -2,9 +2,9 @@
 import ./database { Database, Manifest }
 import ./pager { Pager }
 import ./query { Query, Rewrite }
-import ./range { Range }
+import ./range { Range, any_has }
 import ./reading { Reading }
-import ./tree { Cursor }
+import ./tree { Cursor, Store }
 
 pub type Method = mapping | scan
 
@@ -57,7 +57,45 @@ fn Report.count_leaf(edit self, rows: Int, matches: Int) {
 // A search that's under way. A scan keeps the query's own speeds, and reads no exceptions.
 pub type Search { rewrite: Rewrite, table: Cursor, exceptions: Cursor, counts: Report }
 
+// Whether each match is in the ranges of the cursor that has to give it.
+pub spec fn Search.is_sound(self, store: Store) -> Bool {
+  @table.is_sound(store)
+    and @table.order == :speed
+    and @table.ranges == @rewrite.speeds
+    and @exceptions.is_sound(store)
+    and @exceptions.order == :power
+    and every reading: Reading {
+      if @rewrite.query.matches(reading) {
+        any_has(@table.ranges, reading.speed) or any_has(@exceptions.ranges, reading.power)
+      }
+    }
+}
+
+// How many more times the search will give this reading.
+pub spec fn Search.copies_left(self, store: Store, reading: Reading) -> Int {
+  if not @rewrite.query.matches(reading) { return 0 }
+  if any_has(@table.ranges, reading.speed) { return @table.copies_left(store, reading) }
+  @exceptions.copies_left(store, reading)
+}
+
 pub fn start(manifest: Manifest, query: Query, method: Method) -> Search {
+  claim every store: Store {
+    if manifest.has_sound_trees(store) { result.is_sound(store) }
+  }
+
+  claim every store: Store {
+    if method == :scan or manifest.is_exact(store) {
+      every reading: Reading {
+        result.copies_left(store, reading)
+          == if query.matches(reading) {
+            manifest.readings.contents(store).count_of(reading)
+          } else {
+            0
+          }
+      }
+    }
+  }
+
   (rewrite, powers): (Rewrite, List<Range>) = match method {
     :mapping => (query.rewrite(manifest.mapping), [query.powers])
     :scan => (Rewrite { query, speeds: [query.speeds] }, [])
@@ -73,6 +111,23 @@ pub fn start(manifest: Manifest, query: Query, method: Method) -> Search {
 
 // The matches in the next leaf, or none when the search is over.
 pub fn Search.next(edit self, pager: Pager) -> List<Reading>? {
+  claim every store: Store {
+    if succeeds and store.matches_disk() and (old self).is_sound(store) {
+      @is_sound(store) and every reading: Reading {
+        (old self).copies_left(store, reading)
+          == if result is some(found) {
+            found.count_of(reading) + @copies_left(store, reading)
+          } else {
+            0
+          }
+      }
+    }
+  }
+
+  claim if succeeds {
+    @counts.matches == old @counts.matches + (result else []).size
+  }
+
   if @table.next(pager) is some(leaf) {
     found = @rewrite.filter_table(leaf)
     @counts.count_leaf(leaf.size, found.size)
@@ -94,8 +149,34 @@ pub data Answer { matches: List<Reading>, report: Report }
 
 // Runs a search to its end. If it only counts, its memory doesn't grow with the matches.
 pub fn run(database: Database, query: Query, method: Method, only_counts: Bool = false) -> Answer {
+  // By either method, it finds exactly the table's readings that match, once each.
+  claim every store: Store {
+    if succeeds and not only_counts and store.matches_disk() and database.manifest.is_exact(store) {
+      every reading: Reading {
+        result.matches.count_of(reading)
+          == if query.matches(reading) {
+            database.manifest.readings.contents(store).count_of(reading)
+          } else {
+            0
+          }
+      }
+    }
+  }
+
+  claim if succeeds and not only_counts { result.report.matches == result.matches.size }
+
   var search = start(database.manifest, query, method), matches = List<Reading>()
+  spec started = search
   while search.next(database.pager) is some(found) {
+    invariant every store: Store {
+      if not only_counts and store.matches_disk() and started.is_sound(store) {
+        search.is_sound(store) and every reading: Reading {
+          started.copies_left(store, reading)
+            == matches.count_of(reading) + search.copies_left(store, reading)
+        }
+      }
+    }
+
     if not only_counts { matches.append(found) }
   }
 
