@@ -31,6 +31,11 @@ pub fn Range.intersection(self, other: Range) -> Range? {
   Range { low: max(@low, other.low), high: min(@high, other.high) }
 }
 
+// The smallest range that contains both.
+pub fn Range.span(self, other: Range) -> Range {
+  Range { low: min(@low, other.low), high: max(@high, other.high) }
+}
+
 pub fn Range.contains(self, other: Range) -> Bool { @low <= other.low and other.high <= @high }
 
 pub fn Range.is_just_below(self, next: Range) -> Bool {
@@ -75,10 +80,7 @@ pub fn union(ranges: [Range]) -> List<Range> {
     invariant every value: Measure { any_has(joined, value) == any_has(sorted[..at], value) }
 
     if joined.last() is some(last) and last.overlaps(next) {
-      joined[joined.size - 1] = Range {
-        low: min(last.low, next.low),
-        high: max(last.high, next.high),
-      }
+      joined[joined.size - 1] = last.span(next)
     } else {
       joined.push(next)
     }

@@ -137,6 +137,10 @@ fn read_node(pager: Pager, address: Address) -> Node {
     else fail Damaged { problem: "page {address.page} can't be decoded" }
 }
 
+fn write_node(pager: Pager, edit free: FreePages, node: Node) -> Address {
+  pager.write(edit free, bytes.encode(node))
+}
+
 // Removes the readings whose keys are in `removed`, and then adds `added`. It only writes to free
 // pages, so a copy of the Tree from before the call can still be read.
 pub fn Tree.update(
@@ -146,6 +150,17 @@ pub fn Tree.update(
   take added: List<Reading>,
   removed: Range? = none,
 ) {
+  claim @order == old @order
+  claim every store: Store {
+    if succeeds and store.matches_disk() and (old self).is_sound(store) {
+      @is_sound(store) and every reading: Reading {
+        is_removed = removed is some(keys) and keys.has(@order.key(reading))
+        kept = if is_removed { 0 } else { (old self).contents(store).count_of(reading) }
+        @contents(store).count_of(reading) == kept + added.count_of(reading)
+      }
+    }
+  }
+
   added.sort_by_int(reading => @order.key(reading).units)
   update = Update { pager, order: @order, removed }
   var level = if @root is some(root) {
@@ -154,7 +169,17 @@ pub fn Tree.update(
     update.write_leaves(edit free, added)
   }
 
-  while level.size > 1 { level = update.write_branches(edit free, level) }
+  spec subtrees = level
+  while level.size > 1 {
+    invariant every store: Store {
+      if store.matches_disk() and store.are_sound(subtrees, @order) {
+        store.holds(level, @order, store.below_all(subtrees))
+      }
+    }
+
+    level = update.write_branches(edit free, level)
+  }
+
   @root = level.first()
 }
 
@@ -162,6 +187,12 @@ type Update { pager: read Pager, order: Column, removed: Range? }
 
 // Returns the subtrees that take the place of `link`'s.
 fn Update.rewrite(self, edit free: FreePages, link: Link, added: [Reading]) -> List<Link> {
+  claim every store: Store {
+    if succeeds and store.matches_disk() and store.is_sound(link, @order) {
+      store.holds(result, @order, @kept(store.below(link)) + added)
+    }
+  }
+
   loses_readings = @removed is some(removed) and removed.overlaps(link.keys)
   if added.is_empty() and not loses_readings { return [link] }
 
@@ -177,6 +208,10 @@ fn Update.rewrite_leaf(
   take readings: List<Reading>,
   added: [Reading],
 ) -> List<Link> {
+  claim every store: Store {
+    if succeeds and store.matches_disk() { store.holds(result, @order, @kept(readings) + added) }
+  }
+
   if @removed is some(removed) {
     readings.retain(reading => not removed.has(@order.key(reading)))
   }
@@ -192,8 +227,24 @@ fn Update.rewrite_branch(
   children: [Link],
   added: [Reading],
 ) -> List<Link> {
+  claim every store: Store {
+    if succeeds
+        and store.matches_disk()
+        and children.size > 0
+        and store.are_sound(children, @order) {
+      store.holds(result, @order, @kept(store.below_all(children)) + added)
+    }
+  }
+
   var rewritten = List<Link>(), rest = added
   for at, child in children {
+    invariant if at == children.size and at > 0 { rest.is_empty() }
+    invariant every store: Store {
+      if store.matches_disk() and store.are_sound(children, @order) {
+        store.holds_all_but(rewritten, @order, @kept(store.below_all(children[..at])) + added, rest)
+      }
+    }
+
     share = if children.get(at + 1) is some(next) {
       rest.partition_point(reading => @order.key(reading) < next.keys.low)
     } else {
@@ -208,8 +259,18 @@ fn Update.rewrite_branch(
 }
 
 fn Update.write_leaves(self, edit free: FreePages, readings: [Reading]) -> List<Link> {
+  proved require @order.sorts(readings)
+  claim every store: Store {
+    if succeeds and store.matches_disk() { store.holds(result, @order, readings) }
+  }
+
   var links = List<Link>(), rest = readings
   while not rest.is_empty() {
+    invariant @order.sorts(rest)
+    invariant every store: Store {
+      if store.matches_disk() { store.holds_all_but(links, @order, readings, rest) }
+    }
+
     capacity = @capacity(rest.size, count => :leaf(rest[..count]))
 
     // New readings go after their equals, so a page that ends partway through one key's readings
@@ -217,35 +278,71 @@ fn Update.write_leaves(self, edit free: FreePages, readings: [Reading]) -> List<
     first_key = @order.key(rest[0])
     equals = rest[..capacity].partition_point(reading => @order.key(reading) == first_key)
     count = max(even_share(rest.size, capacity), equals)
-    links.push(Link {
-      address: @pager.write(edit free, bytes.encode(Node.leaf(copy rest[..count]))),
-      keys: Range { low: first_key, high: @order.key(rest[count - 1]) },
-      rows: count,
-      pages: 1,
-    })
-
+    links.push(@write_leaf(edit free, rest[..count]))
     rest = rest[count..]
   }
 
   links
 }
 
+fn Update.write_leaf(self, edit free: FreePages, readings: [Reading]) -> Link {
+  proved require @order.sorts(readings)
+  claim every store: Store {
+    if succeeds and store.matches_disk() {
+      store.is_sound(result, @order) and store.below(result) == readings
+    }
+  }
+
+  Link {
+    address: write_node(@pager, edit free, :leaf(readings)),
+    keys: Range { low: @order.key(readings[0]), high: @order.key(readings[readings.size - 1]) },
+    rows: readings.size,
+    pages: 1,
+  }
+}
+
 fn Update.write_branches(self, edit free: FreePages, subtrees: [Link]) -> List<Link> {
+  claim every store: Store {
+    if succeeds and store.matches_disk() and store.are_sound(subtrees, @order) {
+      store.holds(result, @order, store.below_all(subtrees))
+    }
+  }
+
   var links = List<Link>(), rest = subtrees
   while not rest.is_empty() {
-    capacity = @capacity(rest.size, count => :branch(rest[..count]))
-    children = rest[..even_share(rest.size, capacity)]
-    links.push(Link {
-      address: @pager.write(edit free, bytes.encode(Node.branch(copy children))),
-      keys: Range { low: children[0].keys.low, high: children[children.size - 1].keys.high },
-      rows: children.sum(child => child.rows),
-      pages: 1 + children.sum(child => child.pages),
-    })
+    invariant every store: Store {
+      if store.matches_disk() and store.are_sound(subtrees, @order) {
+        store.holds(links + rest, @order, store.below_all(subtrees))
+      }
+    }
 
-    rest = rest[children.size..]
+    capacity = @capacity(rest.size, count => :branch(rest[..count]))
+    count = even_share(rest.size, capacity)
+    links.push(@write_branch(edit free, rest[..count]))
+    rest = rest[count..]
   }
 
   links
+}
+
+fn Update.write_branch(self, edit free: FreePages, children: [Link]) -> Link {
+  claim every store: Store {
+    if succeeds and store.matches_disk() and store.are_sound(children, @order) {
+      store.is_sound(result, @order) and store.below(result) == store.below_all(children)
+    }
+  } by {
+    branch_is_sound(store, result, children, @order)
+  }
+
+  // This looks at every child's keys, so that no answer depends on the order that they're in.
+  var keys = children[0].keys
+  for child in children { keys = keys.span(child.keys) }
+  Link {
+    address: write_node(@pager, edit free, :branch(children)),
+    keys,
+    rows: children.sum(child => child.rows),
+    pages: 1 + children.sum(child => child.pages),
+  }
 }
 
 // Hardly any reading is smaller, so the search for a page's capacity starts from this.

@@ -2,14 +2,15 @@
 part of tree
 
 // The node that each address stands for. A proof can't see the disk, so the claims are about every
-// Store that agrees with the pages that were read. An address includes its page's checksum, so a
-// page that's reused gets a new one.
+// Store that agrees with the pages that were read and written. An address includes its page's
+// checksum, so a page that's reused gets a new one.
 pub spec type Store { nodes: SpecMap<Address, Node> }
 
 spec fn Store.node_at(self, address: Address) -> Node { @nodes.get(address) else :leaf([]) }
 
 pub spec fn Store.matches_disk(self) -> Bool {
-  every read_node(_, address) returned node { identical(@node_at(address), node) }
+  (every read_node(_, address) returned node { identical(@node_at(address), node) })
+    and every write_node(_, _, node) returned address { identical(@node_at(address), node) }
 }
 
 // All the readings in a subtree.
@@ -42,9 +43,8 @@ spec fn Store.is_sound(self, link: Link, order: Column) -> Bool {
     and (every reading in @below(link) { link.keys.has(order.key(reading)) })
     and match @node_at(link.address) {
       :leaf(_) => true
-      :branch(children) => every child in children {
-        0 < child.pages < link.pages and @is_sound(child, order)
-      }
+      :branch(children) => children.size > 0
+        and every child in children { 0 < child.pages < link.pages and @is_sound(child, order) }
     }
 }
 
@@ -98,4 +98,61 @@ pub spec fn Tree.is_sound(self, store: Store) -> Bool {
 
 pub spec fn Tree.contents(self, store: Store) -> [Reading] {
   if @root is some(root) { store.below(root) } else { [] }
+}
+
+// Whether these subtrees are sound, and have just these readings between them, in any order.
+spec fn Store.holds(self, links: [Link], order: Column, readings: [Reading]) -> Bool {
+  @holds_all_but(links, order, readings, [])
+}
+
+spec fn Store.holds_all_but(
+  self,
+  links: [Link],
+  order: Column,
+  readings: [Reading],
+  rest: [Reading],
+) -> Bool {
+  @are_sound(links, order) and every reading: Reading {
+    @below_all(links).count_of(reading) + rest.count_of(reading) == readings.count_of(reading)
+  }
+}
+
+spec fn Update.kept(self, readings: [Reading]) -> [Reading] {
+  readings.filter(reading => not (@removed is some(keys) and keys.has(@order.key(reading))))
+}
+
+spec fn Column.sorts(self, readings: [Reading]) -> Bool {
+  every j in 0..readings.size {
+    every i in 0..j { @key(readings[i]) <= @key(readings[j]) }
+  }
+}
+
+proof fn branch_is_sound(store: Store, link: Link, children: [Link], order: Column) {
+  require store.node_at(link.address) is :branch(written) and written == children
+  require children.size > 0 and store.are_sound(children, order)
+  require link.rows == children.sum(child => child.rows)
+  require link.pages == 1 + children.sum(child => child.pages)
+  require every child in children { link.keys.contains(child.keys) }
+
+  claim store.is_sound(link, order) and store.below(link) == store.below_all(children)
+
+  prove every child in children { child.pages > 0 and child.rows == store.below(child).size }
+  prove every child in children { 0 < child.pages < link.pages }
+
+  no_child_is_left_out(store, link, children)
+  prove store.below(link) == store.below_all(children)
+  rows_add_up(store, children)
+  prove every child in children {
+    every reading in store.below(child) { link.keys.has(order.key(reading)) }
+  }
+
+  prove every reading in store.below_all(children) { link.keys.has(order.key(reading)) }
+}
+
+proof fn rows_add_up(store: Store, links: [Link]) {
+  require every link in links { link.rows == store.below(link).size }
+
+  claim store.below_all(links).size == links.sum(link => link.rows)
+
+  if links.size > 0 { rows_add_up(store, links[..links.size - 1]) }
 }
