@@ -9,12 +9,32 @@ import ./query { Query }
 import ./range { Range, everything }
 import ./reading { NewReading, Reading }
 import ./search
+import ./tree { Store }
 
 pub fn add(edit database: Database, edit free: FreePages, batch: [NewReading]) {
-  if batch.is_empty() { return }
+  spec before = old database.manifest
 
-  first_id = database.manifest.readings.rows() + 1
-  readings = List.filled_by(batch.size, at => batch[at].with_id(first_id + at))
+  // Every reading is still covered or listed, whether bands were kept, split or learned afresh.
+  claim every store: Store {
+    if succeeds and store.matches_disk() and before.is_exact(store) {
+      database.manifest.is_exact(store)
+    }
+  }
+
+  // The table gains the batch, and loses nothing.
+  claim every store: Store {
+    if succeeds and store.matches_disk() and before.is_exact(store) {
+      every reading: Reading {
+        database.manifest.readings.contents(store).count_of(reading)
+          == before.readings.contents(store).count_of(reading)
+            + numbered(batch, before.readings.rows()).count_of(reading)
+      }
+    }
+  }
+
+  readings = numbered(batch, database.manifest.readings.rows())
+  if readings.is_empty() { return }
+
   exceptions = database.manifest.mapping.admit(readings)
   database.manifest.readings.update(database.pager, edit free, readings)
   layout = layout_of(database)
@@ -32,11 +52,28 @@ pub fn add(edit database: Database, edit free: FreePages, batch: [NewReading]) {
   }
 }
 
+fn numbered(batch: [NewReading], last_id: Int) -> List<Reading> {
+  claim result.size == batch.size
+  claim every at, new in batch {
+    Reading { id, turbine, time, speed, power } = result[at]
+    id == last_id + 1 + at and NewReading { turbine, time, speed, power } == new
+  }
+
+  List.filled_by(batch.size, at => batch[at].with_id(last_id + 1 + at))
+}
+
 fn has_too_many_exceptions(mapping: Mapping) -> Bool { 5 * mapping.exceptions() > mapping.rows() }
 
 // Learns the whole table afresh. Unless that gets well below the limit on exceptions, the next
 // insert might have to do it again, so it settles for one band that covers everything.
 fn start_over(database: Database, layout: Layout) -> Relearned {
+  claim if succeeds { result.powers == everything }
+  claim every store: Store {
+    if succeeds and store.matches_disk() and database.manifest.has_sound_trees(store) {
+      result.suits(database.manifest, store)
+    }
+  }
+
   fresh = relearn(database, everything, layout)
   if 6 * fresh.exceptions.size <= layout.rows() { return fresh }
   readmit(database, everything, Mapping())
@@ -65,6 +102,22 @@ fn is_stale(band: Band, layout: Layout) -> Bool { 4 * layout.cost_of(band) > 5 *
 // A mapping with new bands for `powers`, and all the exceptions in that range.
 data Relearned { powers: Range, mapping: Mapping, exceptions: List<Reading> }
 
+// Whether it has just the table's uncovered readings in its range, and changes no other's cover.
+spec fn Relearned.suits(self, manifest: Manifest, store: Store) -> Bool {
+  every reading: Reading {
+    is_listed = @powers.has(reading.power) and not @mapping.covers(reading)
+    stored = manifest.readings.contents(store).count_of(reading)
+    @exceptions.count_of(reading) == (if is_listed { stored } else { 0 })
+      and (@powers.has(reading.power)
+        or @mapping.covers(reading) == manifest.mapping.covers(reading))
+  }
+}
+
+// Learning some of the bands relies on the exception list. Learning them all doesn't.
+spec fn can_relearn(manifest: Manifest, powers: Range, store: Store) -> Bool {
+  if powers == everything { manifest.has_sound_trees(store) } else { manifest.is_exact(store) }
+}
+
 // Learns from a sample of about `max_points` readings at most, so that its memory stays bounded.
 // That has to leave many points for each band, or the gaps between them fill with exceptions.
 fn relearn(
@@ -73,6 +126,13 @@ fn relearn(
   layout: Layout,
   max_points: Int = 500_000,
 ) -> Relearned {
+  claim if succeeds { result.powers == powers }
+  claim every store: Store {
+    if succeeds and store.matches_disk() and can_relearn(database.manifest, powers, store) {
+      result.suits(database.manifest, store)
+    }
+  }
+
   old_bands = database.manifest.mapping.bands.filter(band => powers.contains(band.powers))
   weight = 1 + old_bands.sum(band => band.rows) / max_points
   var points = List<Point>(), rng = random.new(layout.rows())
@@ -88,8 +148,42 @@ fn relearn(
 }
 
 fn readmit(database: Database, powers: Range, take mapping: Mapping) -> Relearned {
+  claim if succeeds { result.powers == powers }
+  claim if succeeds {
+    every reading: Reading { result.mapping.covers(reading) == mapping.covers(reading) }
+  }
+
+  claim every store: Store {
+    if succeeds and store.matches_disk() and can_relearn(database.manifest, powers, store) {
+      every reading: Reading {
+        is_listed = powers.has(reading.power) and not mapping.covers(reading)
+        result.exceptions.count_of(reading)
+          == if is_listed {
+            database.manifest.readings.contents(store).count_of(reading)
+          } else {
+            0
+          }
+      }
+    }
+  }
+
   var exceptions = List<Reading>(), stored = find_stored(database.manifest, powers)
-  while stored.next(database.pager) is some(readings) { exceptions.append(mapping.admit(readings)) }
+  spec started = stored
+  spec given = mapping
+  while stored.next(database.pager) is some(readings) {
+    invariant every reading: Reading { mapping.covers(reading) == given.covers(reading) }
+    invariant every store: Store {
+      if store.matches_disk() and started.is_sound(store) {
+        stored.is_sound(store) and every reading: Reading {
+          found = started.copies_left(store, reading) - stored.copies_left(store, reading)
+          exceptions.count_of(reading) == if given.covers(reading) { 0 } else { found }
+        }
+      }
+    }
+
+    exceptions.append(mapping.admit(readings))
+  }
+
   Relearned { powers, mapping, exceptions }
 }
 
@@ -105,6 +199,17 @@ fn install(
   take relearned: Relearned,
   layout: Layout,
 ) {
+  spec before = old database.manifest
+  claim database.manifest.readings == before.readings
+  claim every store: Store {
+    if succeeds
+        and store.matches_disk()
+        and can_relearn(before, relearned.powers, store)
+        and relearned.suits(before, store) {
+      database.manifest.is_exact(store)
+    }
+  }
+
   Relearned { powers, mapping, exceptions } = take relearned
   database.manifest.mapping = mapping
   database.manifest.mapping.record_costs(powers, band => layout.cost_of(band))
