@@ -27,6 +27,10 @@ pub spec fn Manifest.is_exact(self, store: Store) -> Bool {
   }
 }
 
+pub spec fn Manifest.has_few_exceptions(self, store: Store) -> Bool {
+  5 * @exceptions.contents(store).size <= @readings.contents(store).size
+}
+
 pub spec fn Manifest.has_sound_trees(self, store: Store) -> Bool {
   @readings.order == :speed
     and @readings.is_sound(store)

@@ -32,6 +32,15 @@ pub fn add(edit database: Database, edit free: FreePages, batch: [NewReading]) {
     }
   }
 
+  // The exception list never grows past a fifth of the table.
+  claim every store: Store {
+    if succeeds and store.matches_disk() and before.is_exact(store) {
+      if before.has_few_exceptions(store) or not batch.is_empty() {
+        database.manifest.has_few_exceptions(store)
+      }
+    }
+  }
+
   readings = numbered(batch, database.manifest.readings.rows())
   if readings.is_empty() { return }
 
@@ -40,16 +49,16 @@ pub fn add(edit database: Database, edit free: FreePages, batch: [NewReading]) {
   layout = layout_of(database)
 
   // With too many exceptions, there's no point in writing them before starting over.
-  if not has_too_many_exceptions(database.manifest.mapping) {
+  if not has_too_many_exceptions(database.manifest, unwritten: exceptions.size) {
     database.manifest.exceptions.update(database.pager, edit free, exceptions)
     for powers in stale_stretches(database.manifest.mapping.bands, layout) {
       install(edit database, edit free, relearn(database, powers, layout), layout)
     }
+
+    if not has_too_many_exceptions(database.manifest) { return }
   }
 
-  if has_too_many_exceptions(database.manifest.mapping) {
-    install(edit database, edit free, start_over(database, layout), layout)
-  }
+  install(edit database, edit free, start_over(database, layout), layout)
 }
 
 fn numbered(batch: [NewReading], last_id: Int) -> List<Reading> {
@@ -62,12 +71,18 @@ fn numbered(batch: [NewReading], last_id: Int) -> List<Reading> {
   List.filled_by(batch.size, at => batch[at].with_id(last_id + 1 + at))
 }
 
-fn has_too_many_exceptions(mapping: Mapping) -> Bool { 5 * mapping.exceptions() > mapping.rows() }
+fn has_too_many_exceptions(manifest: Manifest, unwritten: Int = 0) -> Bool {
+  5 * (manifest.exceptions.rows() + unwritten) > manifest.readings.rows()
+}
 
 // Learns the whole table afresh. Unless that gets well below the limit on exceptions, the next
 // insert might have to do it again, so it settles for one band that covers everything.
 fn start_over(database: Database, layout: Layout) -> Relearned {
   claim if succeeds { result.powers == everything }
+  claim if succeeds {
+    result.exceptions.is_empty() or 6 * result.exceptions.size <= database.manifest.readings.rows()
+  }
+
   claim every store: Store {
     if succeeds and store.matches_disk() and database.manifest.has_sound_trees(store) {
       result.suits(database.manifest, store)
@@ -75,7 +90,7 @@ fn start_over(database: Database, layout: Layout) -> Relearned {
   }
 
   fresh = relearn(database, everything, layout)
-  if 6 * fresh.exceptions.size <= layout.rows() { return fresh }
+  if 6 * fresh.exceptions.size <= database.manifest.readings.rows() { return fresh }
   readmit(database, everything, Mapping())
 }
 
@@ -150,6 +165,10 @@ fn relearn(
 fn readmit(database: Database, powers: Range, take mapping: Mapping) -> Relearned {
   claim if succeeds { result.powers == powers }
   claim if succeeds {
+    every reading in result.exceptions { not mapping.covers(reading) }
+  }
+
+  claim if succeeds {
     every reading: Reading { result.mapping.covers(reading) == mapping.covers(reading) }
   }
 
@@ -207,6 +226,15 @@ fn install(
         and can_relearn(before, relearned.powers, store)
         and relearned.suits(before, store) {
       database.manifest.is_exact(store)
+    }
+  }
+
+  claim every store: Store {
+    if succeeds
+        and store.matches_disk()
+        and before.has_sound_trees(store)
+        and relearned.powers == everything {
+      is_permutation(database.manifest.exceptions.contents(store), relearned.exceptions)
     }
   }
 
