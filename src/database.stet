@@ -18,6 +18,10 @@ pub data Manifest {
 
 Manifest is Bytes { is_saved = true }
 
+pub spec fn Manifest.keeps_rules(self, store: Store) -> Bool {
+  @is_exact(store) and @has_few_exceptions(store)
+}
+
 // Each stored reading is covered by its band's ranges, or else is on the exception list, which has
 // nothing more.
 pub spec fn Manifest.is_exact(self, store: Store) -> Bool {

@@ -9,7 +9,7 @@ import ./query { Query }
 import ./range { Range, everything }
 import ./reading { NewReading, Reading }
 import ./search
-import ./tree { Store }
+import ./tree { Store, Tree }
 
 pub fn add(edit database: Database, edit free: FreePages, batch: [NewReading]) {
   spec before = old database.manifest
@@ -24,11 +24,7 @@ pub fn add(edit database: Database, edit free: FreePages, batch: [NewReading]) {
   // The table gains the batch, and loses nothing.
   claim every store: Store {
     if succeeds and store.matches_disk() and before.is_exact(store) {
-      every reading: Reading {
-        database.manifest.readings.contents(store).count_of(reading)
-          == before.readings.contents(store).count_of(reading)
-            + numbered(batch, before.readings.rows()).count_of(reading)
-      }
+      adds_batch(before.readings, database.manifest.readings, batch, store)
     }
   }
 
@@ -61,14 +57,41 @@ pub fn add(edit database: Database, edit free: FreePages, batch: [NewReading]) {
   install(edit database, edit free, start_over(database, layout), layout)
 }
 
+// Whether the new table has the old one's readings and the batch's, and no others.
+pub spec fn adds_batch(before: Tree, after: Tree, batch: [NewReading], store: Store) -> Bool {
+  earlier = before.contents(store)
+  every reading: Reading {
+    after.contents(store).count_of(reading)
+      == earlier.count_of(reading) + Int(is_from(batch, earlier.size, reading))
+  }
+}
+
+// Whether this is one of the batch's readings, with the id that its position there gives it.
+spec fn is_from(batch: [NewReading], last_id: Int, reading: Reading) -> Bool {
+  Reading { id, turbine, time, speed, power } = reading
+  last_id < id <= last_id + batch.size
+    and batch[id - last_id - 1] == NewReading { turbine, time, speed, power }
+}
+
 fn numbered(batch: [NewReading], last_id: Int) -> List<Reading> {
-  claim result.size == batch.size
-  claim every at, new in batch {
-    Reading { id, turbine, time, speed, power } = result[at]
-    id == last_id + 1 + at and NewReading { turbine, time, speed, power } == new
+  claim every reading: Reading {
+    result.count_of(reading) == Int(is_from(batch, last_id, reading))
+  } by {
+    ids_differ(result, last_id, reading)
   }
 
   List.filled_by(batch.size, at => batch[at].with_id(last_id + 1 + at))
+}
+
+proof fn ids_differ(readings: [Reading], last_id: Int, reading: Reading) {
+  require every at, row in readings { row.id == last_id + 1 + at }
+
+  claim readings.count_of(reading) == Int(
+    last_id < reading.id <= last_id + readings.size
+      and readings[reading.id - last_id - 1] == reading
+  )
+
+  if readings.size > 0 { ids_differ(readings[..readings.size - 1], last_id, reading) }
 }
 
 fn has_too_many_exceptions(manifest: Manifest, unwritten: Int = 0) -> Bool {

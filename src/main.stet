@@ -13,6 +13,31 @@ import ./reading { Reading }
 import ./sample
 import ./search
 import ./show
+import ./tree { Store }
+
+// A new database keeps the rules, and no command saves one that breaks them unless it loaded one
+// that did. A kill leaves a manifest that was saved, so that keeps them too.
+claim before database.save_manifest(_, saved) {
+  every store: Store {
+    if store.matches_disk()
+        and every database.load_manifest(_) returned loaded { loaded.keeps_rules(store) } {
+      saved.keeps_rules(store)
+    }
+  }
+}
+
+// There's no other way to change a database.
+claim never uses files except [
+  files.read,
+  io.make_folders,
+  io.lock,
+  io.sync,
+  io.open_to_write,
+  database.save_manifest,
+  tree.write_node,
+  pager.Pager.sync,
+  pager.Pager.reclaim_all_but,
+]
 
 // Stores wind turbine readings by speed, and borrows that index to search them by power.
 type Command =
@@ -44,11 +69,31 @@ SearchOptions is cli.Cli {
   power as "--power RANGE", speed as "--speed RANGE", plan as "--plan"
 }
 
+spec fn SearchOptions.asks_for(self, row: Reading) -> Bool {
+  (if @power is some(powers) { powers.low <= row.power <= powers.high } else { true })
+    and (if @speed is some(speeds) { speeds.low <= row.speed <= speeds.high } else { true })
+}
+
 data SampleOptions {
   seed: Int = 1,  // the same seed gives the same readings
 }
 
 fn run_insert(folder: Path, file: Path?) {
+  // The saved table is the one that was loaded, plus the whole batch.
+  claim before database.save_manifest(_, saved) {
+    last read_batch returned batch
+      and last database.load_manifest returned loaded
+      and every store: Store {
+        if store.matches_disk() and loaded.is_exact(store) {
+          insert.adds_batch(loaded.readings, saved.readings, batch, store)
+        }
+      }
+  }
+
+  // It's saved in one step, and before success is reported.
+  claim database.save_manifest.calls.size <= 1
+  claim before Console.print(_) { database.Database.commit returned _ }
+
   // The input is read before the lock is taken, so that a slow pipe doesn't hold up searches.
   batch = read_batch(file)
   total = database.change(folder, (edit opened, edit free) => {
@@ -76,6 +121,19 @@ fn run_search(folder: Path, options: SearchOptions) {
     } else {
       last search.estimate(query: searched) returned pages
         and (method == :scan) == (pages.mapping_pages > pages.scan_pages)
+    }
+  }
+
+  // It prints exactly the stored readings that are in the ranges which were asked for, once each.
+  claim if succeeds and not options.count { print_readings.calls.size == 1 }
+  claim before print_readings(printed) {
+    last database.load_manifest returned loaded and every store: Store {
+      if store.matches_disk() and loaded.is_exact(store) {
+        every row: Reading {
+          printed.count_of(row)
+            == if options.asks_for(row) { loaded.readings.contents(store).count_of(row) } else { 0 }
+        }
+      }
     }
   }
 
