@@ -105,6 +105,12 @@ fn Database.commit(self, folder: Path) {
 
 // There's no saved list of free pages, so a kill can't leak one.
 fn Database.pages_in_use(self) -> List<Int> {
+  claim every store: Store {
+    if succeeds and store.matches_disk() and @manifest.has_sound_trees(store) {
+      @manifest.readings.lies_on(result, store) and @manifest.exceptions.lies_on(result, store)
+    }
+  }
+
   links = @manifest.readings.links(@pager) + @manifest.exceptions.links(@pager)
   links.map(link => Int(link.address.page))
 }

@@ -31,6 +31,18 @@ pub fn Pager.read(self, address: Address) -> List<u8> {
 pub fn Pager.write(self, edit free: FreePages, take contents: List<u8>) -> Address {
   require contents.size <= @page_size
 
+  // It writes just one page, which was free.
+  claim before io.File.write_at(_, at, written) {
+    at % @page_size == 0
+      and written.size == @page_size
+      and not (old free.taken).has(at / @page_size)
+  }
+
+  claim free.taken.has_all(old free.taken)
+  claim if succeeds {
+    free.taken.has(result.page) and io.File.write_at(at: result.page * @page_size) returned _
+  }
+
   page = u32.of(free.allocate()) else fail @file.error(:too_large)
   address = Address { page, size: u32(contents.size), checksum: crc.crc32c(0, contents) }
   contents.grow_to(@page_size, 0)
@@ -43,6 +55,14 @@ pub fn Pager.sync(self) { @file.sync() }
 // Frees the other pages, and cuts those at the end off the file. That does more than save space:
 // what a file gained before a failed sync may never reach the disk, even if it's written again.
 pub fn Pager.reclaim_all_but(self, in_use: [Int]) -> FreePages {
+  claim before io.File.resize(_, size) {
+    every page in in_use { (page + 1) * @page_size <= size }
+  }
+
+  claim if succeeds {
+    every page in in_use { result.taken.has(page) }
+  }
+
   end = if in_use.max() is some(last) { (last + 1) * @page_size } else { 0 }
   if @file.size() < end { fail Damaged { problem: "the page file is cut short" } }
   if @file.size() > end { @file.resize(end) }
@@ -51,6 +71,7 @@ pub fn Pager.reclaim_all_but(self, in_use: [Int]) -> FreePages {
 
 // Every page is free but those in `taken`, including all that are past the end of the file.
 pub type FreePages { pub readonly taken: Set<Int>, next: Int = 0 }
+  claim every method { @taken.has_all(old @taken) }
 
 pub fn FreePages.all_but(in_use: [Int]) -> FreePages {
   claim every page in in_use { result.taken.has(page) }
@@ -62,7 +83,7 @@ pub fn FreePages.all_but(in_use: [Int]) -> FreePages {
 fn FreePages.allocate(edit self) -> Int {
   // No page is handed out while it's in use, or handed out twice.
   claim not (old @taken).has(result)
-  claim @taken.has(result) and @taken.has_all(old @taken)
+  claim @taken.has(result)
 
   while @taken.has(@next) { @next += 1 }
   @taken.add(@next)

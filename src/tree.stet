@@ -96,36 +96,46 @@ pub fn Cursor.next(edit self, pager: Pager) -> List<Reading>? {
 
 // How many pages a cursor would read. This only reads the branches at the ranges' ends.
 pub fn Tree.pages_to_read(self, pager: Pager, ranges: [Range]) -> Int {
-  var pages = 0
-  @walk(pager, link => {
-    if not link.overlaps(ranges) { return false }
-    is_read_whole = link.is_leaf() or ranges.any(range => range.contains(link.keys))
-    pages += if is_read_whole { link.pages } else { 1 }
-    not is_read_whole
-  })
+  var pages = 0, pending = @roots()
+  while pending.pop() is some(link) {
+    if not link.overlaps(ranges) { continue }
+    if ranges.any(range => range.contains(link.keys)) {
+      pages += link.pages
+    } else {
+      pages += 1
+      pending.append(link.children(pager))
+    }
+  }
 
   pages
 }
 
 // The link to every page, with the leaves in order. This reads all the branches, and no leaf.
 pub fn Tree.links(self, pager: Pager) -> List<Link> {
-  var links = List<Link>()
-  @walk(pager, link => {
+  claim every store: Store {
+    if succeeds and store.matches_disk() and @is_sound(store) { @is_within(result, store) }
+  }
+
+  var links = List<Link>(), pending = @roots()
+  while pending.pop() is some(link) {
+    invariant if @root is some(root) { links.has(root) or pending.has(root) }
+    invariant every store: Store {
+      if store.matches_disk() and @is_sound(store) {
+        store.are_sound(pending, @order) and every parent in links {
+          every child in store.children_of(parent) { links.has(child) or pending.has(child) }
+        }
+      }
+    }
+
     links.push(link)
-    not link.is_leaf()
-  })
+    pending.append(link.children(pager).reversed())
+  }
 
   links
 }
 
-// Goes through the links in order, and below those that `should_enter` asks for.
-fn Tree.walk(self, pager: Pager, should_enter: fn(Link) -> Bool) {
-  var pending = @roots()
-  while pending.pop() is some(link) {
-    if should_enter(link) and read_node(pager, link.address) is :branch(children) {
-      pending.append(children.reversed())
-    }
-  }
+fn Link.children(self, pager: Pager) -> List<Link> {
+  if not @is_leaf() and read_node(pager, @address) is :branch(children) { children } else { [] }
 }
 
 fn Tree.roots(self) -> List<Link> {

@@ -156,3 +156,50 @@ proof fn rows_add_up(store: Store, links: [Link]) {
 
   if links.size > 0 { rows_add_up(store, links[..links.size - 1]) }
 }
+
+spec fn Store.children_of(self, link: Link) -> [Link] {
+  if @node_at(link.address) is :branch(children) { children } else { [] }
+}
+
+// Whether these links include the root, and the children of each that they include.
+pub spec fn Tree.is_within(self, links: [Link], store: Store) -> Bool {
+  (if @root is some(root) { links.has(root) } else { true }) and every parent in links {
+    every child in store.children_of(parent) { links.has(child) }
+  }
+}
+
+// Whether every node of the tree is on one of these pages.
+pub spec fn Tree.lies_on(self, pages: [Int], store: Store) -> Bool {
+  if @root is some(root) { store.lies_on(root, pages) } else { true }
+}
+
+spec fn Store.lies_on(self, link: Link, pages: [Int]) -> Bool {
+  decreases max(link.pages, 0)
+
+  pages.has(link.address.page) and every child in @children_of(link) {
+    0 < child.pages < link.pages and @lies_on(child, pages)
+  }
+}
+
+pub proof fn links_reach_every_page(tree: Tree, links: [Link], pages: [Int], store: Store) {
+  require tree.is_sound(store) and tree.is_within(links, store)
+  require every link in links { pages.has(link.address.page) }
+
+  about tree.is_within(links, store), tree.lies_on(pages, store)
+
+  claim tree.lies_on(pages, store)
+
+  if tree.root is some(root) { links_reach_subtree(tree, links, pages, store, root) }
+}
+
+proof fn links_reach_subtree(tree: Tree, links: [Link], pages: [Int], store: Store, top: Link) {
+  require store.is_sound(top, tree.order) and tree.is_within(links, store) and links.has(top)
+  require every link in links { pages.has(link.address.page) }
+  decreases max(top.pages, 0)
+
+  claim store.lies_on(top, pages)
+
+  prove every child in store.children_of(top) { store.lies_on(child, pages) } by {
+    links_reach_subtree(tree, links, pages, store, child)
+  }
+}
