@@ -128,6 +128,10 @@ fn save_manifest(folder: Path, manifest: Manifest) {
 }
 
 fn load_manifest(folder: Path) -> Manifest {
+  claim before bytes.try_decode<Manifest>(encoded) {
+    last io.read returned file and file.le32(0) == crc.crc32c(0, encoded) and encoded == file[4..]
+  }
+
   saved = io.read(manifest_path(folder)) catch io.Error { reason: :missing, .. } {
     fail FolderError.no_database
   }

@@ -37,6 +37,8 @@ claim before pager.Pager.reclaim_all_but(_, kept) {
 }
 
 // There's no other way to change a database.
+claim never uses database.save_manifest except [database.create, database.Database.commit]
+
 claim never uses files except [
   files.read,
   io.make_folders,

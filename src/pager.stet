@@ -17,6 +17,8 @@ pub type Pager { file: io.File, pub readonly page_size: PageSize }
 pub fn Pager.new(take file: io.File, page_size: PageSize) -> Pager { Pager { file, page_size } }
 
 pub fn Pager.read(self, address: Address) -> List<u8> {
+  claim if succeeds { crc.crc32c(0, result) == address.checksum }
+
   var contents = @file.read_exact(Int(address.page) * @page_size, @page_size)
     else fail Damaged { problem: "page {address.page} is missing" }
   contents.truncate(address.size)

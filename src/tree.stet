@@ -27,6 +27,8 @@ fn Link.overlaps(self, ranges: [Range]) -> Bool { ranges.any(range => range.over
 type Node = leaf(List<Reading>) | branch(List<Link>)
 Node is Bytes { is_saved = true }
 
+claim every node: Node { bytes.try_decode<Node>(bytes.encode(node)) == node }
+
 pub data Tree { order: Column, root: Link? = none }
 
 pub fn Tree.rows(self) -> Int { @root?.rows else 0 }
@@ -143,6 +145,10 @@ fn Tree.roots(self) -> List<Link> {
 }
 
 fn read_node(pager: Pager, address: Address) -> Node {
+  claim before bytes.try_decode<Node>(encoded) {
+    last Pager.read(address: address) returned checked and encoded == checked
+  }
+
   bytes.try_decode<Node>(pager.read(address))
     else fail Damaged { problem: "page {address.page} can't be decoded" }
 }
