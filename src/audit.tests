@@ -2,6 +2,8 @@ import system { FakeDisk }
 import ./database { change, create, view }
 import ./fixtures { reading_of, sample_batch }
 import ./insert
+import ./range { step }
+import ./tree { Link }
 
 with Fs, Disk, FileInfo, FileControl = FakeDisk.new()
 
@@ -12,6 +14,11 @@ table Fault       | problem: Str {
   stray_exception | mismatch
   miscounted_band | "a band's counts are wrong"
   wrong_order     | "the tree by power is out of order or miscounted"
+}
+
+fn problem_found() -> Text? {
+  view("db", check) catch Damaged(damage) { return damage.problem }
+  none
 }
 
 test "each way for the parts to disagree is found" {
@@ -28,12 +35,33 @@ test "each way for the parts to disagree is found" {
     :wrong_order => opened.manifest.readings.order = :power
   })
 
-  problem = view("db", opened => {
-    check(opened)
-    ""
-  }) catch Damaged(damage) {
-    damage.problem
-  }
+  expect problem_found() == fault.problem
+}
 
-  expect problem == fault.problem
+type LinkFault = high_start | low_end | extra_row | extra_page
+
+fn LinkFault.apply(self, edit link: Link) {
+  match self {
+    :high_start => link.keys.low += step
+    :low_end => link.keys.high -= step
+    :extra_row => link.rows += 1
+    :extra_page => link.pages += 1
+  }
+}
+
+// A search skips a subtree by its link's keys, so keys that are too narrow would hide readings.
+test "a link that's untrue to its leaf or its branch is found" {
+  (page_size, is_leaf) = each((256, false), (65_536, true))
+  create("db", page_size)
+  change("db", (edit opened, edit free) => insert.add(edit opened, edit free, sample_batch(400, 1)))
+  expect problem_found() is none
+
+  fault = each(LinkFault.all)
+  change("db", (edit opened, edit _free) => {
+    edit root = opened.manifest.readings.root else panic("the table has readings")
+    expect root.is_leaf() == is_leaf
+    fault.apply(edit root)
+  })
+
+  expect problem_found() == "the tree by speed is out of order or miscounted"
 }

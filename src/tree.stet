@@ -24,7 +24,7 @@ pub fn Link.is_leaf(self) -> Bool { @pages == 1 }
 
 fn Link.overlaps(self, ranges: [Range]) -> Bool { ranges.any(range => range.overlaps(@keys)) }
 
-type Node = leaf(List<Reading>) | branch(List<Link>)
+pub type Node = leaf(List<Reading>) | branch(List<Link>)
 Node is Bytes { is_saved = true }
 
 claim every node: Node { bytes.try_decode<Node>(bytes.encode(node)) == node }
@@ -144,7 +144,7 @@ fn Tree.roots(self) -> List<Link> {
   if @root is some(root) { [root] } else { [] }
 }
 
-fn read_node(pager: Pager, address: Address) -> Node {
+pub fn read_node(pager: Pager, address: Address) -> Node {
   claim before bytes.try_decode<Node>(encoded) {
     last Pager.read(address: address) returned checked and encoded == checked
   }
