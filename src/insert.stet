@@ -76,22 +76,9 @@ spec fn is_from(batch: [NewReading], last_id: Int, reading: Reading) -> Bool {
 fn numbered(batch: [NewReading], last_id: Int) -> List<Reading> {
   claim every reading: Reading {
     result.count_of(reading) == Int(is_from(batch, last_id, reading))
-  } by {
-    ids_differ(result, last_id, reading)
   }
 
   List.filled_by(batch.size, at => batch[at].with_id(last_id + 1 + at))
-}
-
-proof fn ids_differ(readings: [Reading], last_id: Int, reading: Reading) {
-  require every at, row in readings { row.id == last_id + 1 + at }
-
-  claim readings.count_of(reading) == Int(
-    last_id < reading.id <= last_id + readings.size
-      and readings[reading.id - last_id - 1] == reading
-  )
-
-  if readings.size > 0 { ids_differ(readings[..readings.size - 1], last_id, reading) }
 }
 
 fn has_too_many_exceptions(manifest: Manifest, unwritten: Int = 0) -> Bool {
@@ -213,7 +200,6 @@ fn readmit(database: Database, powers: Range, take mapping: Mapping) -> Relearne
   spec started = stored
   spec given = mapping
   while stored.next(database.pager) is some(readings) {
-    invariant every reading: Reading { mapping.covers(reading) == given.covers(reading) }
     invariant every store: Store {
       if store.matches_disk() and started.is_sound(store) {
         stored.is_sound(store) and every reading: Reading {

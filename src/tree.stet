@@ -1,6 +1,6 @@
 // A copy-on-write B+ tree of readings. The table is one, ordered by speed, and the exception list
 // is another, ordered by power. Readings with equal keys stay in the order that they were added.
-part tree_model
+part tree_model, tree_lemmas
 
 import bytes { Bytes }
 import ./pager { Address, Damaged, FreePages, Pager }
@@ -282,7 +282,6 @@ fn Update.write_leaves(self, edit free: FreePages, readings: [Reading]) -> List<
 
   var links = List<Link>(), rest = readings
   while not rest.is_empty() {
-    invariant @order.sorts(rest)
     invariant every store: Store {
       if store.matches_disk() { store.holds_all_but(links, @order, readings, rest) }
     }
