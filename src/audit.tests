@@ -1,6 +1,7 @@
+import bytes
 import system { FakeDisk }
 import ./database { change, create, view }
-import ./fixtures { reading_of, sample_batch }
+import ./fixtures { between, reading_of, sample_batch }
 import ./insert
 import ./range { step }
 import ./tree { Link }
@@ -64,4 +65,20 @@ test "a link that's untrue to its leaf or its branch is found" {
   })
 
   expect problem_found() == "the tree by speed is out of order or miscounted"
+}
+
+test "a page with the right checksum is still found if it's out of order, or isn't a node" {
+  backwards = bytes.encode(Node.leaf([reading_of(1, 9, 0), reading_of(2, 8, 0)]))
+  (contents, problem) = each(
+    (backwards[..], "the tree by speed is out of order or miscounted"),
+    (backwards[..10], "page 0 can't be decoded"),
+  )
+
+  create("db", 256)
+  change("db", (edit opened, edit free) => {
+    address = opened.pager.write(edit free, contents)
+    opened.manifest.readings.root = Link { address, keys: between(8, 9), rows: 2, pages: 1 }
+  })
+
+  expect problem_found() == problem
 }

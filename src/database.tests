@@ -24,3 +24,10 @@ test "a change to any bit of the manifest is reported" {
     expect load_manifest("db") fails Damaged { problem: "the manifest fails its checksum" }
   }
 }
+
+// The checksum of no bytes is zero.
+test "a manifest of four zero bytes isn't taken for an empty database" {
+  create("db", 256)
+  io.save("db/gust.manifest", [0, 0, 0, 0])
+  expect load_manifest("db") fails Damaged { problem: "the manifest can't be decoded" }
+}

@@ -55,3 +55,9 @@ test "any powers, however extreme or repeated, give bands with no gap" (powers: 
   expect tiles(learned(speed => choices[speed / 200]), everything)
   expect tiles(learned(speed => powers[speed / 450]), everything)
 }
+
+test "a range with no points gets one band, which reads nothing" {
+  layout = Layout([Leaf { speeds: between(0, 9), rows: 10 }])
+  powers = between(5, 6)
+  expect Learner { layout, weight: 1 }.bands_for(powers, []) == [Band { powers, speeds: [] }]
+}

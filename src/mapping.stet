@@ -31,9 +31,6 @@ pub fn Mapping.new() -> Mapping {
   Mapping { bands: [Band { powers: everything, speeds: [everything] }] }
 }
 
-pub fn Mapping.rows(self) -> Int { @bands.sum(band => band.rows) }
-pub fn Mapping.exceptions(self) -> Int { @bands.sum(band => band.exceptions) }
-
 // What the spec means by "covered by its band's ranges".
 pub spec fn Mapping.covers(self, reading: Reading) -> Bool {
   any band in @bands {
