@@ -12,7 +12,7 @@
 3. An insert is stored whole, along with its mapping, or not at all, even after a kill or a power
    cut. One that reported success is never lost.
 4. The planner scans when the mapping is estimated to read more pages, and only then.
-5. The exception list never grows into another full index.
+5. The exception list never grows into another full index: it's at most a fifth of the table.
 6. A damaged file is reported, and never gives a wrong answer.
 
 ## Other rules

@@ -52,20 +52,44 @@ Ten million readings load in about 10 seconds, and one more then takes about 20 
 in memory, at about 180 bytes a reading, and so are the matches that a search prints.
 
 ## What's proved
-- Every power is in exactly one band.
-- The mapping marks a reading as an exception exactly when its band's ranges don't cover it.
-  Replacing some bands doesn't change that for readings in the others.
-- If the exception list holds just the uncovered readings, a search that's rewritten as ranges plus
-  exceptions selects each reading exactly as often as a scan does.
-- Given the two estimates, the planner scans exactly when the mapping's is more pages.
-- The page allocator never hands out a page twice, or one that it was told is in use. A commit syncs
-  before it replaces the manifest.
+The rules about stored readings are proved of the code that reads and writes the pages, whatever
+bands it learns. They take one thing as given: **a page or a manifest reads back as it was written,
+or else the read fails.** That's only tested. `src/tree_model.stet` defines what a tree holds.
 
-## What's only tested or checked
-- That the trees store and find their readings, that inserts keep the saved exception list exact and
-  within a fifth of the table, and that the estimates equal the pages read. These are tested against
-  plain lists. Searches of a million readings are also compared with awk's.
-- That an insert is whole or absent after a kill, a power cut or a disk error, and that commands can
-  run at the same time. These are simulated at each file operation, and real inserts are killed too.
-- How well the bands are chosen. That affects speed and space, but not answers.
-- Checksums are checked on every read, and new bands are checked to fit the place of the old ones.
+- **Every reading is covered or listed.** Every power is in exactly one band, and the exception list
+  has just the readings that their bands' ranges don't cover. That's true of a new database, and
+  every insert keeps it true, even if it splits bands or starts over.
+- **The exception list stays small.** In the same way, it never has over a fifth of the table's rows.
+- **An insert loses nothing.** The table that it saves is the old one plus each reading of the parsed
+  batch, once, with the next ids. It replaces the manifest once, after syncing the pages and before
+  it reports success.
+- **A search is exact.** By either plan, the readings that it passes on to be printed are just the
+  stored ones in the ranges, once each. So no page that it skips has a match that it misses.
+- **The planner is obeyed.** Without `--plan`, a search scans exactly when the mapping's estimate is
+  more pages. Working out the estimates is only tested.
+- **Committed pages are left alone.** An insert starts with every page of both trees marked as taken.
+  Those aren't cut off the file, and each write is to one page that isn't taken.
+
+These say nothing of a command that fails, panics or hangs before it saves or prints. That valid
+commands succeed is only tested.
+
+## What's checked as it runs
+- Each page and manifest has to pass its checksum before it's decoded. It's proved that this check
+  is made, but a 32-bit checksum can miss damage, and a command only checks the pages that it reads.
+- New bands have to fit the place of the old ones, or the insert stops before it commits.
+- `check` verifies what the proof of a search starts from: that each link in a tree is true to its
+  page, and that the exception list is exact. It's proved to say "ok" only after its audit has
+  passed. What the audit finds is only tested.
+
+## What's only tested
+- That an insert is whole or absent after a kill, a power cut or a disk error. These are simulated at
+  each file operation, and real inserts are killed too.
+- That commands can run at the same time: two at once, and a search or a check beside two inserts.
+- That damage is reported, with no rows printed. It's tried in every page of a database whose trees
+  both have branches, in every bit of a manifest, and by cutting files short.
+- That the estimates equal the pages read, and that a report's rows, pages and wasted reads agree
+  with what the disk was asked for.
+- Reading options and CSV, and printing matches and their order. Inserts and searches are compared
+  with plain lists, and searches of a million readings with awk's.
+- That the trees stay in order, and how well the bands are chosen. Those affect speed and space, but
+  not answers.
