@@ -1,4 +1,5 @@
 import system { FakeDisk }
+import ./fixtures { reading_of }
 
 with Fs, Disk, FileInfo, FileControl = FakeDisk.new()
 
@@ -30,4 +31,16 @@ test "a manifest of four zero bytes isn't taken for an empty database" {
   create("db", 256)
   io.save("db/gust.manifest", [0, 0, 0, 0])
   expect load_manifest("db") fails Damaged { problem: "the manifest can't be decoded" }
+}
+
+test "a change commits to the folder that it began in, though another has taken its name" {
+  create("db", 256)
+  change("db", (edit opened, edit free) => {
+    opened.manifest.readings.update(opened.pager, edit free, [reading_of(1, 9, 4000)])
+    io.rename("db", "archive")
+    create("db", 256)
+  })
+
+  expect view("db", opened => opened.manifest.readings.rows()) == 0
+  expect view("archive", opened => opened.manifest.readings.rows()) == 1
 }
