@@ -39,14 +39,21 @@ claim before pager.Pager.reclaim_all_but(_, kept) {
 // There's no other way to change a database.
 claim never uses database.save_manifest except [database.create, database.Database.commit]
 
+// A folder's name can pass to another folder at any time, so its files are never reached by a path.
 claim never uses files except [
-  files.read,
-  io.make_folders,
-  io.lock,
-  io.sync,
-  io.open_to_write,
+  read_batch,
+  io.Folder.open_to_read,
+  io.Folder.open_to_edit,
+  io.Folder.open_or_create,
+  io.Folder.lock,
+  io.Folder.stat,
+  io.Folder.read,
+  io.Folder.open,
+  io.Folder.open_to_write,
+  io.Folder.sync,
   database.save_manifest,
   tree.write_node,
+  pager.Pager.read,
   pager.Pager.sync,
   pager.Pager.reclaim_all_but,
 ]
@@ -183,6 +190,12 @@ fn run_check(folder: Path) {
 fn print_readings(readings: [Reading]) { io.with_stdout(add => reading.write_csv(readings, add)) }
 
 fn run(command: Command) {
+  // A command opens just one folder, so it can't mix the files of two databases.
+  claim io.Folder.open_to_read.calls.size
+      + io.Folder.open_to_edit.calls.size
+      + io.Folder.open_or_create.calls.size
+    <= 1
+
   match command {
     :create(folder, options) => database.create(folder.path(), options.page_size)
     :insert(folder, file) => run_insert(folder.path(), file?.path())

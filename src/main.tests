@@ -303,3 +303,57 @@ test "a reader that overlaps two inserts sees one version, whole" with scenarios
     expect seen.exit_code == 0 and (seen == before or seen == run_command(reader))
   })
 }
+
+// Makes `top`/db, which only has a database if the command needs one, and `top`/spare, which does.
+fn make_two_folders(top: Str, command: Str) {
+  main_host().run_function(() => io.make_folders("./{top}/db"))
+  expect run_command("create {top}/spare --page-size 512").exit_code == 0
+  expect run_command("insert {top}/spare", input: input_header + stopped).exit_code == 0
+  if command != "create" {
+    expect run_command("create {top}/db --page-size 256").exit_code == 0
+    expect run_command("insert {top}/db two.csv").exit_code == 0
+  }
+}
+
+fn replace_folder(top: Str) {
+  main_host().run_function(() => {
+    io.rename("./{top}/db", "./{top}/archive")
+    io.rename("./{top}/spare", "./{top}/db")
+  })
+}
+
+fn run_in(top: Str, command: Str) -> CommandResult {
+  run_command("{command} {top}/db", input: input_header + running)
+}
+
+fn both_tables(top: Str) -> List<CommandResult> {
+  [run_command("search {top}/archive"), run_command("search {top}/db")]
+}
+
+test "a command whose folder is replaced acts wholly on the old one or the new" with scenarios {
+  with_database(() => {
+    command = each("create", "insert", "search", "check", "bands")
+    for top in ["before", "during", "after"] { make_two_folders(top, command) }
+
+    replace_folder("before")
+    on_the_new = (run_in("before", command), both_tables("before"))
+
+    printed = run_in("after", command)
+    replace_folder("after")
+    on_the_old = (printed, both_tables("after"))
+
+    last_operation = 40
+    operation = each(1..=last_operation)
+    (seen, replaced) = sim.pause_at_file_operation(
+      operation,
+      1s,
+      () => run_in("during", command),
+      _ => replace_folder("during"),
+    )
+
+    if replaced is not none {
+      expect operation < last_operation  // Or else later operations aren't tried.
+      expect [on_the_old, on_the_new].has((seen, both_tables("during")))
+    }
+  })
+}
