@@ -49,44 +49,46 @@ pub type FolderError = no_database | has_database
 // Saving the manifest failed, perhaps after it had replaced the old one.
 pub data CommitInDoubt { cause: io.Error }
 
-fn manifest_path(folder: Path) -> Path { "{folder}/gust.manifest" }
-fn pages_path(folder: Path) -> Path { "{folder}/gust.pages" }
+const manifest_name = "gust.manifest"
+const pages_name = "gust.pages"
 
-pub fn create(folder: Path, page_size: PageSize) {
-  io.make_folders(folder)
-  _lock = io.lock("{folder}/")
+pub fn create(path: Path, page_size: PageSize) {
+  folder = open_folder(path, :create)
+  _lock = folder.lock()
 
   // An empty page file with no manifest is what an interrupted `create` leaves.
-  has_pages = io.stat(pages_path(folder)) is some(stat) and stat.size > 0
-  if has_pages or io.exists(manifest_path(folder)) { fail FolderError.has_database }
+  has_pages = folder.stat(pages_name) is some(stat) and stat.size > 0
+  if has_pages or folder.stat(manifest_name) is not none { fail FolderError.has_database }
 
-  _ = io.open_to_write(pages_path(folder))
+  _ = folder.open_to_write(pages_name)
   save_manifest(folder, Manifest { page_size })
 }
 
 // Readers share the lock. It keeps a change from reusing the pages that they're reading.
-pub fn view<T: Owned, E>(folder: Path, look: fn(Database) -> T fails E | io.Error | Damaged) -> T {
-  _lock = lock_existing(folder, shared: true)
+pub fn view<T: Owned, E>(path: Path, look: fn(Database) -> T fails E | io.Error | Damaged) -> T {
+  folder = open_existing(path, :view)
+  _lock = folder.lock(shared: true)
   manifest = load_manifest(folder)
-  look(Database { pager: Pager(io.open(pages_path(folder)), manifest.page_size), manifest })
+  look(Database { pager: Pager(folder.open(pages_name), manifest.page_size), manifest })
 }
 
 // Commits all that `apply` does, or none of it.
 pub fn change<T: Owned, E>(
-  folder: Path,
+  path: Path,
   apply: fn(edit Database, edit FreePages) -> T fails E | io.Error | Damaged,
 ) -> T {
-  claim before io.open_to_write(_, _, _) { io.sync returned _ }
+  claim before io.Folder.open_to_write(_) { io.Folder.sync returned _ }
   claim if succeeds { Database.commit returned _ }
 
-  _lock = lock_existing(folder, shared: false)
+  folder = open_existing(path, :change)
+  _lock = folder.lock()
   manifest = load_manifest(folder)
 
   // The last change may have been killed before its manifest was durable. If a power cut brought
   // back the one before it, that would need the pages that now look free.
-  io.sync(folder)
+  folder.sync()
 
-  file = io.open_to_write(pages_path(folder), create: false)
+  file = folder.open_to_write(pages_name, create: false)
   var database = Database { pager: Pager(file, manifest.page_size), manifest }
   var free = database.pager.reclaim_all_but(database.pages_in_use())
   outcome = apply(edit database, edit free)
@@ -94,10 +96,10 @@ pub fn change<T: Owned, E>(
   outcome
 }
 
-fn Database.commit(self, folder: Path) {
+fn Database.commit(self, folder: io.Folder) {
   // The manifest never points to pages that a power cut could lose.
-  claim before io.save(_, _, _) { io.File.sync returned _ }
-  claim if succeeds { io.save(durable: true) returned _ }
+  claim before io.Folder.save(_) { io.File.sync returned _ }
+  claim if succeeds { io.Folder.save(durable: true) returned _ }
 
   @pager.sync()
   save_manifest(folder, @manifest) catch cause { fail CommitInDoubt { cause } }
@@ -115,24 +117,35 @@ fn Database.pages_in_use(self) -> List<Int> {
   links.map(link => Int(link.address.page))
 }
 
-fn lock_existing(folder: Path, shared: Bool) -> io.Lock {
-  io.lock("{folder}/", shared: shared) catch io.Error { reason: :missing, .. } {
-    fail FolderError.no_database
+type Access = create | view | change
+
+// A command keeps to the folder that this finds, even if it's renamed and another takes its place.
+fn open_folder(path: Path, access: Access) -> io.Folder {
+  match access {
+    :create => io.Folder.open_or_create(path)
+    :view => io.Folder.open_to_read(path)
+    :change => io.Folder.open_to_edit(path)
   }
+}
+
+fn open_existing(path: Path, access: Access) -> io.Folder {
+  open_folder(path, access) catch io.Error { reason: :missing, .. } { fail FolderError.no_database }
 }
 
 // The file is a four-byte checksum, and then the manifest.
-fn save_manifest(folder: Path, manifest: Manifest) {
+fn save_manifest(folder: io.Folder, manifest: Manifest) {
   encoded = bytes.encode(manifest)
-  io.save(manifest_path(folder), concat([crc.crc32c(0, encoded).le_bytes(), encoded]))
+  folder.save(manifest_name, concat([crc.crc32c(0, encoded).le_bytes(), encoded]))
 }
 
-fn load_manifest(folder: Path) -> Manifest {
+fn load_manifest(folder: io.Folder) -> Manifest {
   claim before bytes.try_decode<Manifest>(encoded) {
-    last io.read returned file and file.le32(0) == crc.crc32c(0, encoded) and encoded == file[4..]
+    last io.Folder.read returned file
+      and file.le32(0) == crc.crc32c(0, encoded)
+      and encoded == file[4..]
   }
 
-  saved = io.read(manifest_path(folder)) catch io.Error { reason: :missing, .. } {
+  saved = folder.read(manifest_name) catch io.Error { reason: :missing, .. } {
     fail FolderError.no_database
   }
 

@@ -22,7 +22,9 @@ test "a change to any bit of the manifest is reported" {
     var contents = copy intact
     contents[bit / 8] ^= u8(1 << (bit % 8))
     io.save("db/gust.manifest", contents)
-    expect load_manifest("db") fails Damaged { problem: "the manifest fails its checksum" }
+    expect load_manifest(io.Folder.open_to_read("db")) fails Damaged {
+      problem: "the manifest fails its checksum",
+    }
   }
 }
 
@@ -30,7 +32,9 @@ test "a change to any bit of the manifest is reported" {
 test "a manifest of four zero bytes isn't taken for an empty database" {
   create("db", 256)
   io.save("db/gust.manifest", [0, 0, 0, 0])
-  expect load_manifest("db") fails Damaged { problem: "the manifest can't be decoded" }
+  expect load_manifest(io.Folder.open_to_read("db")) fails Damaged {
+    problem: "the manifest can't be decoded",
+  }
 }
 
 test "a change commits to the folder that it began in, though another has taken its name" {

@@ -42,9 +42,7 @@ claim never uses database.save_manifest except [database.create, database.Databa
 // A folder's name can pass to another folder at any time, so its files are never reached by a path.
 claim never uses files except [
   read_batch,
-  io.Folder.open_to_read,
-  io.Folder.open_to_edit,
-  io.Folder.open_or_create,
+  database.open_folder,
   io.Folder.lock,
   io.Folder.stat,
   io.Folder.read,
@@ -191,10 +189,7 @@ fn print_readings(readings: [Reading]) { io.with_stdout(add => reading.write_csv
 
 fn run(command: Command) {
   // A command opens just one folder, so it can't mix the files of two databases.
-  claim io.Folder.open_to_read.calls.size
-      + io.Folder.open_to_edit.calls.size
-      + io.Folder.open_or_create.calls.size
-    <= 1
+  claim database.open_folder.calls.size <= 1
 
   match command {
     :create(folder, options) => database.create(folder.path(), options.page_size)
