@@ -1,4 +1,5 @@
 import system { FakeDisk }
+import tasks
 import ./fixtures { reading_of }
 
 with Fs, Disk, FileInfo, FileControl = FakeDisk.new()
@@ -47,4 +48,21 @@ test "a change commits to the folder that it began in, though another has taken 
 
   expect view("db", opened => opened.manifest.readings.rows()) == 0
   expect view("archive", opened => opened.manifest.readings.rows()) == 1
+}
+
+test "a change gets its turn, though one view or another is always running" {
+  create("db", 256)
+  (waited, _) = tasks.all(
+    () => {
+      _ = tasks.sleep(2s)
+      asked = Clock.monotonic()
+      change("db", (edit _opened, edit _free) => Clock.monotonic() - asked)
+    },
+    () => tasks.map([0ms, 500ms], delay => {
+      _ = tasks.sleep(delay)
+      for _ in 0..60 { view("db", _ => _ = tasks.sleep(1s)) }
+    }),
+  )
+
+  expect waited < 2s
 }
