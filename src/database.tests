@@ -1,3 +1,4 @@
+import sim
 import system { FakeDisk }
 import tasks
 import ./fixtures { reading_of }
@@ -65,4 +66,48 @@ test "a change gets its turn, though one view or another is always running" {
   )
 
   expect waited < 2s
+}
+
+type Millis = Int where 1 <= it <= 500
+
+data Caller { starts_after: Millis, holds_for: Millis }
+
+// Takes several turns in a row, and returns the longest that it had to wait for one.
+fn Caller.longest_wait(self, access: Access, turns: Int) -> Duration {
+  _ = tasks.sleep(Duration.from_ms(@starts_after))
+  var longest = 0s
+  for _ in 0..turns {
+    asked = Clock.monotonic()
+    waited = match access {
+      :change => change("db", (edit _opened, edit _free) => @work_after_waiting(asked))
+      else => view("db", _ => @work_after_waiting(asked))
+    }
+
+    longest = max(longest, waited)
+  }
+
+  longest
+}
+
+fn Caller.work_after_waiting(self, asked: MonotonicTime) -> Duration {
+  waited = Clock.monotonic() - asked
+  _ = tasks.sleep(Duration.from_ms(@holds_for))
+  waited
+}
+
+test "a change waits only for the views before it, and a view only for that change" (
+  writer: Caller,
+  readers: [Caller; 4],
+) {
+  sim.set_max_delay(0ms)  // This test is about exact times.
+  create("db", 256)
+  (writer_wait, reader_waits) = tasks.all(
+    () => writer.longest_wait(:change, turns: 1),
+    () => tasks.map(readers, reader => reader.longest_wait(:view, turns: 8)),
+  )
+
+  polling = 100ms
+  limit = polling + Duration.from_ms(readers.map(reader => reader.holds_for).max() else 0)
+  expect writer_wait <= limit
+  expect reader_waits.all(waited => waited <= limit + Duration.from_ms(writer.holds_for))
 }
