@@ -28,7 +28,8 @@
   few branch pages that the planner looks at.
 - If exceptions pass a fifth of the table, it's all learned again. If they're still over a sixth,
   one band covers everything, and searches gain nothing until the table has grown by a quarter.
-- Searches can run together. An insert waits for them, and they wait for it.
+- Searches can run together. An insert waits for those that are running, and later ones wait for it.
+  There's no other order, so a command can be overtaken while several inserts are waiting.
 - A command stays with the folder that it opened, even if that's renamed and another takes its name.
   The folder can be reached through a link, but its two files can't be links themselves.
 - The page file can be up to about twice the size of its contents after a large batch. Later inserts

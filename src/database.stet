@@ -60,16 +60,16 @@ pub fn create(path: Path, page_size: PageSize) {
   has_pages = folder.stat(pages_name) is some(stat) and stat.size > 0
   if has_pages or folder.stat(manifest_name) is not none { fail FolderError.has_database }
 
-  _ = folder.open_to_write(pages_name)
+  _ = open_pages(folder, :create)
   save_manifest(folder, Manifest { page_size })
 }
 
 // Readers share the lock. It keeps a change from reusing the pages that they're reading.
 pub fn view<T: Owned, E>(path: Path, look: fn(Database) -> T fails E | io.Error | Damaged) -> T {
   folder = open_existing(path, :view)
-  _lock = folder.lock(shared: true)
+  _lock = lock_in_turn(folder, :view)
   manifest = load_manifest(folder)
-  look(Database { pager: Pager(folder.open(pages_name), manifest.page_size), manifest })
+  look(Database { pager: Pager(open_pages(folder, :view), manifest.page_size), manifest })
 }
 
 // Commits all that `apply` does, or none of it.
@@ -77,18 +77,18 @@ pub fn change<T: Owned, E>(
   path: Path,
   apply: fn(edit Database, edit FreePages) -> T fails E | io.Error | Damaged,
 ) -> T {
-  claim before io.Folder.open_to_write(_) { io.Folder.sync returned _ }
+  claim before Pager.reclaim_all_but(_, _) { io.Folder.sync returned _ }
   claim if succeeds { Database.commit returned _ }
 
   folder = open_existing(path, :change)
-  _lock = folder.lock()
+  _lock = lock_in_turn(folder, :change)
   manifest = load_manifest(folder)
 
   // The last change may have been killed before its manifest was durable. If a power cut brought
   // back the one before it, that would need the pages that now look free.
   folder.sync()
 
-  file = folder.open_to_write(pages_name, create: false)
+  file = open_pages(folder, :change)
   var database = Database { pager: Pager(file, manifest.page_size), manifest }
   var free = database.pager.reclaim_all_but(database.pages_in_use())
   outcome = apply(edit database, edit free)
@@ -130,6 +130,23 @@ fn open_folder(path: Path, access: Access) -> io.Folder {
 
 fn open_existing(path: Path, access: Access) -> io.Folder {
   open_folder(path, access) catch io.Error { reason: :missing, .. } { fail FolderError.no_database }
+}
+
+// Views that kept overlapping would hold the folder's lock forever. So each caller also locks the
+// page file for as long as it's waiting, which lets a change keep later views behind it.
+fn lock_in_turn(folder: io.Folder, access: Access) -> io.Lock {
+  shared = access == :view
+  turnstile = open_pages(folder, access) catch io.Error { reason: :missing, .. } {
+    return folder.lock(shared: shared)
+  }
+
+  turnstile.lock(shared: shared)
+  folder.lock(shared: shared)
+}
+
+fn open_pages(folder: io.Folder, access: Access) -> io.File {
+  if access == :view { return folder.open(pages_name) }
+  folder.open_to_write(pages_name, create: access == :create)
 }
 
 // The file is a four-byte checksum, and then the manifest.

@@ -49,6 +49,7 @@ claim never uses files except [
   io.Folder.open,
   io.Folder.open_to_write,
   io.Folder.sync,
+  io.File.lock,
   database.save_manifest,
   tree.write_node,
   pager.Pager.read,
