@@ -21,3 +21,7 @@ id,turbine,time,speed,power
 3,A01,2027-01-01T00:00:00Z,9.500,4100.000
 4,A02,2027-01-01T00:00:00Z,9.400,-12.000
 END
+
+# An insert that has stored its batch succeeds even if it can't say so, or a retry would double it.
+"$PROGRAM" insert db in.csv > /dev/full
+"$PROGRAM" check db | grep -q '^ok: 6 readings'
