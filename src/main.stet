@@ -112,6 +112,11 @@ fn run_insert(folder: Path, file: Path?) {
   claim database.save_manifest.calls.size <= 1
   claim before Console.print(_) { database.Database.commit returned _ }
 
+  // Once it's saved, the command succeeds. Other ways of printing could change the exit code.
+  claim if fails { database.Database.commit never returned _ }
+  claim never uses Console
+  claim never uses Stdout except [io.write_stdout]
+
   // The input is read before the lock is taken, so that a slow pipe doesn't hold up searches.
   batch = read_batch(file)
   total = database.change(folder, (edit opened, edit free) => {

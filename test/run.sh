@@ -25,3 +25,10 @@ END
 # An insert that has stored its batch succeeds even if it can't say so, or a retry would double it.
 "$PROGRAM" insert db in.csv > /dev/full
 "$PROGRAM" check db | grep -q '^ok: 6 readings'
+
+# Any other command whose output is lost reports a file error.
+for command in "search db" "search db --count" "bands db" "check db" "sample 1"; do
+  code=0
+  "$PROGRAM" $command > /dev/full || code=$?
+  [ "$code" = 3 ] || { echo "$command lost its output, and ended with $code"; exit 1; }
+done
