@@ -110,12 +110,11 @@ fn run_insert(folder: Path, file: Path?) {
 
   // It's saved in one step, and before success is reported.
   claim database.save_manifest.calls.size <= 1
-  claim before Console.print(_) { database.Database.commit returned _ }
+  claim before io.write_stdout(_) { database.Database.commit returned _ }
 
   // Once it's saved, the command succeeds. Other ways of printing could change the exit code.
   claim if fails { database.Database.commit never returned _ }
-  claim never uses Console
-  claim never uses Stdout except [io.write_stdout]
+  claim never uses Console except [io.write_stdout]
 
   // The input is read before the lock is taken, so that a slow pipe doesn't hold up searches.
   batch = read_batch(file)
@@ -124,9 +123,10 @@ fn run_insert(folder: Path, file: Path?) {
     opened.manifest.readings.rows()
   })
 
-  Console.print(
-    "inserted {batch.size.with_noun("reading", "readings")}, {total.with_commas()} in all"
-  )
+  receipt = "inserted {batch.size.with_noun("reading", "readings")}, {total.with_commas()} in all"
+  io.write_stdout("{receipt}\n") catch e {
+    io.print_error("gust: {receipt}, but couldn't say so on {e.unquoted()}")
+  }
 }
 
 fn read_batch(file: Path?) -> List<reading.NewReading> {
@@ -172,7 +172,7 @@ fn run_search(folder: Path, options: SearchOptions) {
   })
 
   if options.count {
-    Console.print(report)
+    print_line(report)
   } else {
     found.sort_by_int(row => row.id)
     print_readings(found)
@@ -181,15 +181,18 @@ fn run_search(folder: Path, options: SearchOptions) {
 }
 
 fn run_check(folder: Path) {
-  claim before Console.print(_) { audit.check returned _ }
+  claim before print_line(_) { audit.check returned _ }
 
   summary = database.view(folder, opened => {
     audit.check(opened)
     show.summary(opened.manifest)
   })
 
-  Console.print("ok: {summary}")
+  print_line("ok: {summary}")
 }
+
+// Unlike `Console.print`, this fails if the output is lost.
+fn print_line(line: Str) { io.with_stdout(add => add("{line}\n")) }
 
 fn print_readings(readings: [Reading]) { io.with_stdout(add => reading.write_csv(readings, add)) }
 
@@ -202,7 +205,7 @@ fn run(command: Command) {
     :insert(folder, file) => run_insert(folder.path(), file?.path())
     :search(folder, options) => run_search(folder.path(), options)
     :bands(folder) =>
-      Console.print(database.view(folder.path(), opened => show.bands(opened.manifest)))
+      print_line(database.view(folder.path(), opened => show.bands(opened.manifest)))
     :check(folder) => run_check(folder.path())
     :sample(count, options) => print_readings(sample.readings(count, options.seed))
   }
