@@ -1,7 +1,7 @@
 // These tests run the real command on a simulated machine.
 import server/scenarios {
-  CommandResult, check_all_or_nothing, check_concurrent, main_host, read_file_bytes, run_command,
-  write_file,
+  CommandResult, check_all_or_nothing, check_concurrent, main_host, read_file_bytes, remove_file,
+  run_command, write_file,
 }
 import sim
 import ./fixtures { as_csv, between, line_with_outliers }
@@ -212,6 +212,13 @@ test "a file that's cut short is reported, and an insert leaves it alone" with s
     }
 
     expect read_file_bytes(name) == cut
+  })
+}
+
+test "a database that has lost its manifest is reported as damaged" with scenarios {
+  with_database(() => {
+    remove_file("db/gust.manifest")
+    expect run_command("check db") == failure(4, "the database is damaged: the manifest is missing")
   })
 }
 
