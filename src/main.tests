@@ -222,6 +222,45 @@ test "a database that has lost its manifest is reported as damaged" with scenari
   })
 }
 
+type FileState = intact | empty | missing
+
+fn FileState.apply(self, name: Str) {
+  match self {
+    :intact => {}
+    :empty => write_file(name, "")
+    :missing => remove_file(name)
+  }
+}
+
+fn both_files() -> List<List<u8>?> {
+  [read_file_bytes("db/gust.manifest"), read_file_bytes("db/gust.pages")]
+}
+
+test "every command agrees on whether a folder is sound, damaged or unused" with scenarios {
+  with_database(() => {
+    manifest = each(FileState.all)
+    pages = each(FileState.all)
+    manifest.apply("db/gust.manifest")
+    pages.apply("db/gust.pages")
+    command = each("check db", "search db", "insert db two.csv")
+
+    if manifest == :missing and pages != :intact {
+      expect run_command(command) == failure(1, "that folder has no database")
+      expect run_command("create db") == CommandResult {}
+    } else {
+      before = both_files()
+      expect run_command("create db") == failure(1, "that folder already has a database")
+      expect both_files() == before
+      if manifest != :intact or pages != :intact {
+        expect run_command(command).exit_code == 4 and both_files() == before
+        return
+      }
+    }
+
+    expect run_command(command).exit_code == 0
+  })
+}
+
 test "check finds a lost exception, though every checksum is right" with scenarios {
   with_farm(() => {
     main_host().run_function(() => database.change("db", (edit opened, edit free) => {
