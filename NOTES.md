@@ -13,7 +13,7 @@
    cut. One that reported success is never lost.
 4. The planner scans when the mapping is estimated to read more pages, and only then.
 5. The exception list never grows into another full index: it's at most a fifth of the table.
-6. A damaged file is reported, and never gives a wrong answer.
+6. A damaged or missing file is reported, and never gives a wrong answer.
 
 ## Other rules
 - Readings can be added, but not changed or removed.

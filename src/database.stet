@@ -53,15 +53,21 @@ const manifest_name = "gust.manifest"
 const pages_name = "gust.pages"
 
 pub fn create(path: Path, page_size: PageSize) {
+  // It never replaces a database, even a damaged one.
+  claim before save_manifest(_, _) { last has_database returned false }
+
   folder = open_folder(path, :create)
   _lock = folder.lock()
+  if has_database(folder) { fail FolderError.has_database }
 
-  // An empty page file with no manifest is what an interrupted `create` leaves.
-  has_pages = folder.stat(pages_name) is some(stat) and stat.size > 0
-  if has_pages or folder.stat(manifest_name) is not none { fail FolderError.has_database }
-
-  _ = open_pages(folder, :create)
+  _ = folder.open_to_write(pages_name)
   save_manifest(folder, Manifest { page_size })
+}
+
+// An empty page file with no manifest doesn't count, as that's what an interrupted `create` leaves.
+fn has_database(folder: io.Folder) -> Bool {
+  has_pages = folder.stat(pages_name) is some(stat) and stat.size > 0
+  has_pages or folder.stat(manifest_name) is not none
 }
 
 // Readers share the lock. It keeps a change from reusing the pages that they're reading.
@@ -136,17 +142,22 @@ fn open_existing(path: Path, access: Access) -> io.Folder {
 // page file for as long as it's waiting, which lets a change keep later views behind it.
 fn lock_in_turn(folder: io.Folder, access: Access) -> io.Lock {
   shared = access == :view
-  turnstile = open_pages(folder, access) catch io.Error { reason: :missing, .. } {
-    return folder.lock(shared: shared)
-  }
-
-  turnstile.lock(shared: shared)
+  turnstile = try_open_pages(folder, access)
+  if turnstile is some(file) { file.lock(shared: shared) }
   folder.lock(shared: shared)
 }
 
 fn open_pages(folder: io.Folder, access: Access) -> io.File {
-  if access == :view { return folder.open(pages_name) }
-  folder.open_to_write(pages_name, create: access == :create)
+  try_open_pages(folder, access) else fail Damaged { problem: "the page file is missing" }
+}
+
+fn try_open_pages(folder: io.Folder, access: Access) -> io.File? {
+  {
+    if access == :view { return folder.open(pages_name) }
+    folder.open_to_write(pages_name, create: false)
+  } catch io.Error { reason: :missing, .. } {
+    none
+  }
 }
 
 // The file is a four-byte checksum, and then the manifest.
@@ -163,6 +174,7 @@ fn load_manifest(folder: io.Folder) -> Manifest {
   }
 
   saved = folder.read(manifest_name) catch io.Error { reason: :missing, .. } {
+    if has_database(folder) { fail Damaged { problem: "the manifest is missing" } }
     fail FolderError.no_database
   }
 
