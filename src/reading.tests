@@ -25,3 +25,8 @@ test "a cell that can't be stored exactly is refused" {
   )
   expect refused_cell(header + row) == (2, column)
 }
+
+test "extra columns are ignored even if they share a name" {
+  flagged = "turbine,time,speed,quality,power,quality\nA,2027-01-01T00:00:00Z,9,good,4000,good\n"
+  expect parse_csv(flagged) == parse_csv("{header}A,2027-01-01T00:00:00Z,9,4000\n")
+}
