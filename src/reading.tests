@@ -30,3 +30,28 @@ test "extra columns are ignored even if they share a name" {
   flagged = "turbine,time,speed,quality,power,quality\nA,2027-01-01T00:00:00Z,9,good,4000,good\n"
   expect parse_csv(flagged) == parse_csv("{header}A,2027-01-01T00:00:00Z,9,4000\n")
 }
+
+type Heading = turbine | time | speed | power | id | quality
+
+data Extra { heading: Heading, place: u8, cell: Text }
+
+test "an extra column changes nothing, unless it's a second one of those that are read" (
+  extras: List<Extra>,
+) {
+  var headings: List<Text> = ["turbine", "time", "speed", "power"]
+  var cells: List<Text> = ["A", "2027-01-01T00:00:00Z", "9", "4000"]
+  plain = parse_csv(header + cells.join(","))
+
+  for extra in extras {
+    at = Int(extra.place) % (cells.size + 1)
+    headings.insert(at, extra.heading.name)
+    cells.insert(at, "\"{extra.cell.replace("\"", "\"\"")}\"")
+    text = "{headings.join(",")}\n{cells.join(",")}\n"
+    if extra.heading is not :id | :quality {
+      expect parse_csv(text) fails csv.ParseError { line: 1, kind: :duplicate_column }
+      return
+    }
+
+    expect parse_csv(text) == plain
+  }
+}
