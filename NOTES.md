@@ -17,7 +17,8 @@
 
 ## Other rules
 - Readings can be added, but not changed or removed.
-- One bad line refuses the whole batch. Extra columns are ignored, including `id`.
+- One bad line refuses the whole batch. Extra columns are ignored, including `id`, and only they may
+  share a name.
 - An insert that has stored its batch exits with 0. If its output is lost, it says so on standard
   error. Any other command whose output is lost exits with 3.
 - Speed and power are exact, with up to three decimal places, and may be negative. A finer number is

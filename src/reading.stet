@@ -19,7 +19,25 @@ pub fn NewReading.with_id(self, id: Int) -> Reading {
 }
 
 // Columns are found by the header's names, and any others are ignored.
-pub fn parse_csv(text: Str) -> List<NewReading> { csv.decode<NewReading>(text, ',') }
+pub fn parse_csv(text: Str) -> List<NewReading> {
+  csv.decode<NewReading>(text, ',') catch csv.ParseError { kind: :duplicate_column, .. } {
+    parse_with_repeated_names(text)
+  }
+}
+
+// Only the columns that are ignored may share a name. The reader that allows it is slower.
+fn parse_with_repeated_names(text: Str) -> List<NewReading> {
+  var header = csv.reader(text, ',')
+  _ = header.next()
+  for name in csv.column_names<NewReading>() {
+    if header.row.count(heading => heading == name) > 1 {
+      fail csv.ParseError { line: header.line, kind: :duplicate_column }
+    }
+  }
+
+  header_rules = csv.HeaderRules { duplicate_names: :first }
+  csv.decode_with<NewReading>(text, csv.Options { header_rules, max_row_bytes: text.size })
+}
 
 pub fn write_csv<E>(readings: [Reading], add: fn([u8]) fails E) {
   var writer = csv.Writer.for_programs(',', line_ending: :lf)
