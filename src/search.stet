@@ -78,7 +78,18 @@ pub spec fn Search.copies_left(self, store: Store, reading: Reading) -> Int {
   @exceptions.copies_left(store, reading)
 }
 
+// Whether it reads the ranges that this method calls for.
+pub spec fn Search.follows(self, method: Method, query: Query, manifest: Manifest) -> Bool {
+  match method {
+    :scan => @table.ranges == [query.speeds] and @exceptions.ranges.is_empty()
+    :mapping => @table.ranges == query.rewrite(manifest.mapping).speeds
+      and @exceptions.ranges == [query.powers]
+  }
+}
+
 pub fn start(manifest: Manifest, query: Query, method: Method) -> Search {
+  claim result.follows(method, query, manifest)
+
   claim every store: Store {
     if manifest.has_sound_trees(store) { result.is_sound(store) }
   }
@@ -124,6 +135,7 @@ pub fn Search.next(edit self, pager: Pager) -> List<Reading>? {
     }
   }
 
+  claim @table.ranges == old @table.ranges and @exceptions.ranges == old @exceptions.ranges
   claim if succeeds {
     @counts.matches == old @counts.matches + (result else []).size
   }
@@ -164,6 +176,9 @@ pub fn run(database: Database, query: Query, method: Method, only_counts: Bool =
   }
 
   claim if succeeds and not only_counts { result.report.matches == result.matches.size }
+
+  // Both methods give the same answer, so only this says that it uses the one it was given.
+  claim before Search.next(stepped, _) { stepped.follows(method, query, database.manifest) }
 
   var search = start(database.manifest, query, method), matches = List<Reading>()
   spec started = search
