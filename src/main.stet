@@ -29,11 +29,12 @@ claim before database.save_manifest(_, saved) {
 // No page of the trees that were last committed is cut off, or ever counts as free.
 claim never uses pager.FreePages.all_but except [pager.Pager.reclaim_all_but]
 
-claim before pager.Pager.reclaim_all_but(_, kept) {
+claim before pager.Pager.reclaim_all_but(reclaimed, kept) {
   last database.Database.pages_in_use(opened) returned in_use
     and kept == in_use
     and last database.load_manifest returned loaded
     and opened.manifest == loaded
+    and reclaimed.page_size == loaded.page_size
 }
 
 // There's no other way to change a database.
