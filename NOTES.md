@@ -5,6 +5,15 @@
   inserts. Only an insert can make a band wasteful, so inserts split bands, and searches never write.
 - **Is a reading that's inserted twice one row or two?** Two, each with its own id. Refusing a
   repeated turbine and time would take another full index.
+- **How wasteful may a band stay?** It's split only if one cut saves a fifth, and perhaps none does
+  if it spans two turbine models' rated powers. With 3.6, 8 and 15 MW models, 2,062 to 8,591 kW
+  stayed one band, and a search of 5000..5100 read two thirds of the table for 0.3% of its rows.
+  Answers are still exact. Looking two cuts ahead might split it, but would slow learning.
+- **Must the last line of a batch end in a newline?** No, as CSV doesn't ask for one. So if a file is
+  cut short inside its last number, `5509.32` can be stored as `550`. Asking for one would catch
+  that, but would refuse some valid files.
+- **Should a time that can't be stored exactly be refused, as a number is?** It isn't. Digits past the
+  ninth decimal place are dropped, and a leap second is stored as the second after it.
 
 ## Rules that must always hold
 1. Every stored reading is covered by its band's speed ranges, or else is on the exception list.
@@ -36,4 +45,4 @@
 - A command stays with the folder that it opened, even if that's renamed and another takes its name.
   The folder can be reached through a link, but its two files can't be links themselves.
 - The page file can be up to about twice the size of its contents after a large batch. Later inserts
-  reuse that space.
+  reuse that space. What a failed insert added to the file stays until the next insert.

@@ -35,9 +35,12 @@ Without `--count`, it prints the matches as CSV, and the report on standard erro
 |-|-|
 | 1 | The input or the folder was refused |
 | 2 | The command line is wrong |
-| 3 | A file couldn't be read or written, and an insert stored nothing |
-| 4 | The database is damaged |
+| 3 | A file or the output couldn't be read or written, and an insert stored nothing |
+| 4 | The database is damaged, or one of its files is missing |
 | 5 | The disk failed during the commit, so the batch may be stored. `check` prints the count |
+
+A copy that's made during an insert may be damaged, so take the lock to back up a database, as in
+`flock -s farm cp -r farm backup`. Don't use hard links, since inserts write inside the page file.
 
 ## How it works
 - **Storage** (`pager`, `tree`, `database`). The table and the exception list are copy-on-write B+
@@ -49,12 +52,14 @@ Without `--count`, it prints the matches as CSV, and the report on standard erro
   to search, its ranges are fitted again, and it's split if that saves a fifth of the reading.
 
 Ten million readings load in about 10 seconds, and one more then takes about 20 ms. A batch is held
-in memory, at about 180 bytes a reading, and so are the matches that a search prints.
+in memory, at about 180 bytes a reading, and so are a sample and the matches that a search prints.
 
 ## What's proved
 The rules about stored readings are proved of the code that reads and writes the pages, whatever
 bands it learns. They take one thing as given: **a page or a manifest reads back as it was written,
-or else the read fails.** That's only tested. `src/tree_model.stet` defines what a tree holds.
+or else the read fails.** That's only tested. If pages are small enough to share a disk sector, it
+also relies on a power cut harming only the bytes being written. `src/tree_model.stet` defines what
+a tree holds.
 
 - **Every reading is covered or listed.** Every power is in exactly one band, and the exception list
   has just the readings that their bands' ranges don't cover. That's true of a new database, and
@@ -62,13 +67,16 @@ or else the read fails.** That's only tested. `src/tree_model.stet` defines what
 - **The exception list stays small.** In the same way, it never has over a fifth of the table's rows.
 - **An insert loses nothing.** The table that it saves is the old one plus each reading of the parsed
   batch, once, with the next ids. It replaces the manifest once, after syncing the pages and before
-  it reports success.
+  it reports success. If that save succeeds, so does the command, even if its output is lost.
 - **A search is exact.** By either plan, the readings that it passes on to be printed are just the
-  stored ones in the ranges, once each. So no page that it skips has a match that it misses.
+  stored ones in the ranges, once each. So no page that it skips has a match that it misses. The
+  number that `--count` prints is only tested.
 - **The planner is obeyed.** Without `--plan`, a search scans exactly when the mapping's estimate is
   more pages. Working out the estimates is only tested.
 - **Committed pages are left alone.** An insert starts with every page of both trees marked as taken.
   Those aren't cut off the file, and each write is to one page that isn't taken.
+- **A command keeps to one folder.** It opens the folder once, and reaches the database's files only
+  through that.
 
 These say nothing of a command that fails, panics or hangs before it saves or prints. That valid
 commands succeed is only tested.
@@ -85,8 +93,11 @@ commands succeed is only tested.
 - That an insert is whole or absent after a kill, a power cut or a disk error. These are simulated at
   each file operation, and real inserts are killed too.
 - That commands can run at the same time: two at once, and a search or a check beside two inserts.
+  Also that searches which keep overlapping don't hold off an insert, and that a command whose
+  folder is replaced acts wholly on the old one or the new.
 - That damage is reported, with no rows printed. It's tried in every page of a database whose trees
-  both have branches, in every bit of a manifest, and by cutting files short.
+  both have branches, in every bit of a manifest, and by cutting files short or removing them.
+- That `create` recognizes a database that's already there. It's proved to save nothing if it does.
 - That the estimates equal the pages read, and that a report's rows, pages and wasted reads agree
   with what the disk was asked for.
 - Reading options and CSV, and printing matches and their order. Inserts and searches are compared
