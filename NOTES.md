@@ -1,10 +1,6 @@
 # Notes
 
 ## Open questions
-- **When is a band split?** The spec names splitting beside searches, but commits the mapping with
-  inserts. Only an insert can make a band wasteful, so inserts split bands, and searches never write.
-- **Is a reading that's inserted twice one row or two?** Two, each with its own id. Refusing a
-  repeated turbine and time would take another full index.
 - **How wasteful may a band stay?** It's split only if one cut saves a fifth, and perhaps none does
   if it spans two turbine models' rated powers. With 3.6, 8 and 15 MW models, 2,062 to 8,591 kW
   stayed one band, and a search of 5000..5100 read two thirds of the table for 0.3% of its rows.
@@ -12,8 +8,6 @@
 - **Must the last line of a batch end in a newline?** No, as CSV doesn't ask for one. So if a file is
   cut short inside its last number, `5509.32` can be stored as `550`. Asking for one would catch
   that, but would refuse some valid files.
-- **Should a time that can't be stored exactly be refused, as a number is?** It isn't. Digits past the
-  ninth decimal place are dropped, and a leap second is stored as the second after it.
 
 ## Rules that must always hold
 1. Every stored reading is covered by its band's speed ranges, or else is on the exception list.
@@ -26,18 +20,21 @@
 
 ## Other rules
 - Readings can be added, but not changed or removed.
+- A reading that's inserted twice is two rows, each with its own id.
 - One bad line refuses the whole batch. Extra columns are ignored, including `id`, and only they may
   share a name.
 - An insert that has stored its batch exits with 0. If its output is lost, it says so on standard
   error. Any other command whose output is lost exits with 3.
 - Speed and power are exact, with up to three decimal places, and may be negative. A finer number is
   refused, and not rounded.
+- A time is cut to nine decimal places, and a leap second is stored as the second after it.
 - A turbine's name is 1 to 64 bytes, so that a reading fits in the smallest page.
 - Pages are 4,096 bytes, unless `create --page-size` chooses from 256 to 65,536.
 - Ids count from 1 in the order of insertion. Matches are printed in that order, with times in UTC.
 - A range includes both ends. With `--speed`, a scan reads only that part of the table.
 - A wasted row is one that was read and not returned. The report leaves out the manifest, and the
   few branch pages that the planner looks at.
+- Inserts split bands, and searches never write.
 - If exceptions pass a fifth of the table, it's all learned again. If they're still over a sixth,
   one band covers everything, and searches gain nothing until the table has grown by a quarter.
 - Searches can run together. An insert waits for those that are running, and later ones wait for it.

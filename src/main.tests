@@ -46,6 +46,18 @@ test "readings come back in the order that they were inserted" with scenarios {
   })
 }
 
+test "a time is cut to nine places, and a leap second is the second after it" with scenarios {
+  with_database(() => {
+    (given, stored) = each(
+      ("2026-01-01T00:00:00.1234567899Z", "2026-01-01T00:00:00.123456789Z"),
+      ("2016-12-31T23:59:60Z", "2017-01-01T00:00:00Z"),
+    )
+    expect run_command("insert db", input: "{input_header}A03,{given},9,0\n").exit_code == 0
+    expect run_command("search db --power 0").stdout
+      == "{output_header}3,A03,{stored},9.000,0.000\n"
+  })
+}
+
 test "a sample depends only on its seed, and can be inserted" with scenarios {
   with_database(() => {
     made_up = run_command("sample 30 --seed 2").stdout
@@ -234,6 +246,14 @@ fn FileState.apply(self, name: Str) {
 
 fn both_files() -> List<List<u8>?> {
   [read_file_bytes("db/gust.manifest"), read_file_bytes("db/gust.pages")]
+}
+
+test "a search changes neither file, however much it wastes" with scenarios {
+  with_farm(() => {
+    before = both_files()
+    expect run_command("search db --power 101 --plan {each("mapping", "scan")}").exit_code == 0
+    expect both_files() == before
+  })
 }
 
 test "every command agrees on whether a folder is sound, damaged or unused" with scenarios {
