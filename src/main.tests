@@ -152,6 +152,42 @@ test "one bad line refuses the whole batch" with scenarios {
   })
 }
 
+const cut_short = "the last line has no newline, so the input may have been cut short"
+
+test "a batch that's cut short is refused, and can be sent again" with scenarios {
+  scenarios.run(main, autostart: false, () => {
+    start = "{input_header}T01,2026-01-01T00:00:00Z,8.2,2178.4\nT02,2026-01-01"
+    write_file("cut.csv", "{start}T00:00:00Z,11.1,550")
+    write_file("whole.csv", "{start}T00:00:00Z,11.1,5509.32\n")
+    expect run_command("create farm") == CommandResult {}
+    expect run_command("insert farm cut.csv") == failure(1, cut_short)
+    for input in ["{start}T00:00:00Z,11.1,5509.32", "turbine,time,speed,power", start] {
+      expect run_command("insert farm", input: input) == failure(1, cut_short)
+    }
+
+    expect run_command("insert farm whole.csv")
+      == CommandResult { stdout: "inserted 2 readings, 2 in all\n" }
+    more = """
+      turbine,time,speed,power
+      T01,2026-01-01T00:00:00Z,8.2,2178.4
+      T03,2016-12-31T23:59:60Z,9,0
+      T04,2026-01-01T00:00:00.1234567899Z,2.5,-12
+
+      """
+    expect run_command("insert farm", input: more.replace("\n", "\r\n"))
+      == CommandResult { stdout: "inserted 3 readings, 5 in all\n" }
+    expect run_command("search farm").stdout == """
+      id,turbine,time,speed,power
+      1,T01,2026-01-01T00:00:00Z,8.200,2178.400
+      2,T02,2026-01-01T00:00:00Z,11.100,5509.320
+      3,T01,2026-01-01T00:00:00Z,8.200,2178.400
+      4,T03,2017-01-01T00:00:00Z,9.000,0.000
+      5,T04,2026-01-01T00:00:00.123456789Z,2.500,-12.000
+
+      """
+  })
+}
+
 test "a database isn't made twice, or by accident" with scenarios {
   with_database(() => {
     expect run_command("create db") == failure(1, "that folder already has a database")
