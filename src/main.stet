@@ -37,6 +37,11 @@ claim before pager.Pager.reclaim_all_but(reclaimed, kept) {
     and reclaimed.page_size == loaded.page_size
 }
 
+// Nothing is committed from input whose last line has no newline, as it may have been cut short.
+claim before database.Database.commit(_, _) {
+  last io.Reader.read_all returned input and (input.is_empty() or input[input.size - 1] == '\n')
+}
+
 // There's no other way to change a database.
 claim never uses database.save_manifest except [database.create, database.Database.commit]
 

@@ -188,6 +188,47 @@ test "a batch that's cut short is refused, and can be sent again" with scenarios
   })
 }
 
+test "wherever a batch is cut, it gives whole readings or changes nothing" with scenarios {
+  with_database(() => {
+    rows = ["Ø1,2027-01-01T00:00:00Z,1.000,1.250\n", "\"A,2\",2027-01-01T00:00:00Z,1.000,-1.500\n"]
+    batch = "\u{feff}{input_header}{rows[0]}{rows[1]}".replace("\n", each("\n", "\r\n"))
+    is_from_file = each(true, false)
+    for size in 1..=batch.size {
+      cut = batch.bytes[..size]
+      write_file("cut.csv", cut)
+      before = both_files()
+      outcome = if is_from_file {
+        run_command("insert db cut.csv")
+      } else {
+        run_command("insert db", input: cut)
+      }
+
+      if cut.ends_with("\n") {
+        expect outcome.exit_code == 0
+      } else {
+        expect outcome == failure(1, cut_short) and both_files() == before
+      }
+    }
+
+    expect run_command("search db --speed 1").stdout
+      == "{output_header}3,{rows[0]}4,{rows[0]}5,{rows[1]}"
+  })
+}
+
+test "a missing newline is reported, whatever else is wrong" (rest: List<u8>) with scenarios {
+  with_database(() => {
+    input = concat([each("", input_header + running), rest, [each(u8(0xff), '0', '\r', ' ')]])
+    expect run_command("insert db", input: input) == failure(1, cut_short)
+  })
+}
+
+test "empty input is refused for having no header" with scenarios {
+  with_database(() => {
+    expect run_command("insert db", input: "")
+      == failure(1, "turbine: there's no column with this name, on line 1")
+  })
+}
+
 test "a database isn't made twice, or by accident" with scenarios {
   with_database(() => {
     expect run_command("create db") == failure(1, "that folder already has a database")
