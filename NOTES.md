@@ -5,9 +5,6 @@
   if it spans two turbine models' rated powers. With 3.6, 8 and 15 MW models, 2,062 to 8,591 kW
   stayed one band, and a search of 5000..5100 read two thirds of the table for 0.3% of its rows.
   Answers are still exact. Looking two cuts ahead might split it, but would slow learning.
-- **Must the last line of a batch end in a newline?** No, as CSV doesn't ask for one. So if a file is
-  cut short inside its last number, `5509.32` can be stored as `550`. Asking for one would catch
-  that, but would refuse some valid files.
 
 ## Rules that must always hold
 1. Every stored reading is covered by its band's speed ranges, or else is on the exception list.
@@ -17,12 +14,15 @@
 4. The planner scans when the mapping is estimated to read more pages, and only then.
 5. The exception list never grows into another full index: it's at most a fifth of the table.
 6. A damaged or missing file is reported, and never gives a wrong answer.
+7. No reading is ever stored from a batch whose last line has no newline.
 
 ## Other rules
 - Readings can be added, but not changed or removed.
 - A reading that's inserted twice is two rows, each with its own id.
 - One bad line refuses the whole batch. Extra columns are ignored, including `id`, and only they may
   share a name.
+- A missing final newline is reported before anything else that's wrong with a batch. Empty input is
+  refused for having no header.
 - An insert that has stored its batch exits with 0. If its output is lost, it says so on standard
   error. Any other command whose output is lost exits with 3.
 - Speed and power are exact, with up to three decimal places, and may be negative. A finer number is

@@ -29,7 +29,9 @@ Without `--count`, it prints the matches as CSV, and the report on standard erro
     ./gust check farm                                            # verify every page and reading
 
 `insert` takes CSV from a file or standard input. It needs a header with the columns `turbine`,
-`time` (RFC 3339), `speed` (m/s) and `power` (kW).
+`time` (RFC 3339), `speed` (m/s) and `power` (kW). The last line has to end in a newline (LF or
+CRLF), or the whole batch is refused, as it may have been cut short. A file that's cut exactly at
+the end of a line can't be told from a whole one.
 
 | Exit code | Meaning |
 |-|-|
@@ -68,6 +70,8 @@ a tree holds.
 - **An insert loses nothing.** The table that it saves is the old one plus each reading of the parsed
   batch, once, with the next ids. It replaces the manifest once, after syncing the pages and before
   it reports success. If that save succeeds, so does the command, even if its output is lost.
+- **A batch with no final newline is never stored.** If the input's last byte isn't a newline,
+  nothing is committed. The message and the exit code are only tested.
 - **A search is exact.** By either plan, the readings that it passes on to be printed are just the
   stored ones in the ranges, once each. So no page that it skips has a match that it misses. The
   number that `--count` prints is only tested.

@@ -136,10 +136,14 @@ fn run_insert(folder: Path, file: Path?) {
 }
 
 fn read_batch(file: Path?) -> List<reading.NewReading> {
-  input = io.reader_or_stdin(file)
-  reading.parse_csv(input.read_all().into_text() else fail NotUtf8 {})
+  input = io.reader_or_stdin(file).read_all()
+
+  // This comes first, since a cut can also leave part of a character or of a row.
+  if input.last() is some(byte) and byte != '\n' { fail NoFinalNewline {} }
+  reading.parse_csv(input.into_text() else fail NotUtf8 {})
 }
 
+type NoFinalNewline {}
 type NotUtf8 {}
 
 fn run_search(folder: Path, options: SearchOptions) {
@@ -236,6 +240,8 @@ fn main() -> u8 {
     return match e {
       csv.ParseError(problem) => Failure.refused.report("{problem}")
       csv.RecordError(problem) => Failure.refused.report("{problem}")
+      NoFinalNewline(_) =>
+        Failure.refused.report("the last line has no newline, so the input may have been cut short")
       NotUtf8(_) => Failure.refused.report("the input isn't UTF-8")
       database.FolderError(:no_database) => Failure.refused.report("that folder has no database")
       database.FolderError(:has_database) =>

@@ -146,8 +146,8 @@ test "one bad line refuses the whole batch" with scenarios {
   with_database(() => {
     refused = run_command("insert db", input: "{input_header}{running}A03,noon,1,1\n")
     expect refused.exit_code == 1 and refused.stderr.contains("line 3")
-    expect run_command("insert db", input: "{input_header}{running}\"A03").exit_code == 1
-    expect run_command("insert db", input: [0xff]) == failure(1, "the input isn't UTF-8")
+    expect run_command("insert db", input: "{input_header}{running}\"A03\n").exit_code == 1
+    expect run_command("insert db", input: [0xff, '\n']) == failure(1, "the input isn't UTF-8")
     expect run_command("search db").stdout == "{output_header}1,{running}2,{stopped}"
   })
 }
