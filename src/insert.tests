@@ -4,6 +4,7 @@ import ./audit
 import ./database { change, create, view }
 import ./fixtures { between, reading_of, whole, without_id }
 import ./range { Measure }
+import ./sample
 
 with Fs, Disk, FileInfo, FileControl = FakeDisk.new()
 
@@ -109,6 +110,32 @@ test "a band that becomes wasteful is split, and bands elsewhere are left alone"
   expect before.mapping.bands.count(band => band.powers.overlaps(crowded)) == 1
   expect after.mapping.bands.count(band => band.powers.overlaps(crowded)) >= 4
   expect band_for(after, 1000) == band_for(before, 1000)
+}
+
+// The sample's readings, with its 8 MW turbines replaced by models of these rated powers, in kW.
+fn mixed_fleet(ratings: [Int]) -> List<Reading> {
+  sample.readings(20_000, 1).map(row => {
+    rating = ratings[row.id % ratings.size]
+    Reading { ..row, power: Measure.units(row.power.units * rating / 8000) }
+  })
+}
+
+// Each model reaches a power at its own speeds, so each is allowed another tenth of the table.
+test "with any mix of up to four models, a search away from their rated powers reads little" {
+  ratings = [3600, 6000, 8000, 11_000, 15_000].filter(_ => each(false, true))
+  if not (1 <= ratings.size <= 4) { return }
+
+  create("db", 4096)
+  readings = mixed_fleet(ratings)
+  _ = commit(readings)
+  expect_search_agrees(Query { powers: between(5000, 5100) }, readings)
+  view("db", opened => {
+    for low in 500..16_000 by 250 {
+      if ratings.any(rating => (low - rating).abs() < rating / 6) { continue }
+      estimate = search.estimate(opened, Query { powers: between(low, low + 100) })
+      expect 10 * estimate.mapping_pages <= (ratings.size + 1) * estimate.scan_pages
+    }
+  })
 }
 
 test "when the columns stop moving together, bands merge instead of listing every row" {
