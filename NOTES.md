@@ -1,10 +1,7 @@
 # Notes
 
 ## Open questions
-- **How wasteful may a band stay?** It's split only if one cut saves a fifth, and perhaps none does
-  if it spans two turbine models' rated powers. With 3.6, 8 and 15 MW models, 2,062 to 8,591 kW
-  stayed one band, and a search of 5000..5100 read two thirds of the table for 0.3% of its rows.
-  Answers are still exact. Looking two cuts ahead might split it, but would slow learning.
+None.
 
 ## Rules that must always hold
 1. Every stored reading is covered by its band's speed ranges, or else is on the exception list.
@@ -35,6 +32,8 @@
 - A wasted row is one that was read and not returned. The report leaves out the manifest, and the
   few branch pages that the planner looks at.
 - Inserts split bands, and searches never write.
+- A band is split only if that saves a fifth of its reading. One cut has to do so, unless the band
+  reads over a fifth of the table, when several may. A band stays as it is until it's next learned.
 - If exceptions pass a fifth of the table, it's all learned again. If they're still over a sixth,
   one band covers everything, and searches gain nothing until the table has grown by a quarter.
 - Searches can run together. An insert waits for those that are running, and later ones wait for it.

@@ -5,6 +5,11 @@ search by power. It learns which speed ranges hold each band of power, and keeps
 don't fit, such as those of stopped turbines, on a separate exception list.
 
 For a million sample readings, the mapping takes under 3 KB, and the exceptions 3% of the table.
+With three or four turbine models, expect about 4 KB and 10%.
+
+It doesn't find the best bands for every fleet. With models of 3.6, 8 and 15 MW, a search 100 kW
+wide within 2000..3000 or 4500..7200 reads under a quarter of the table. A search near a model's
+rated power reads more, since its matches span many speeds.
 
 ## Running it
 
@@ -51,7 +56,8 @@ A copy that's made during an insert may be damaged, so take the lock to back up 
 - **Searching** (`mapping`, `query`, `search`). A power range becomes its bands' speed ranges, plus a
   slice of the exception list. The planner counts each plan's pages from the trees' branches.
 - **Learning** (`insert`, `learn`, `fit`, `layout`). Once inserts have made a band a quarter dearer
-  to search, its ranges are fitted again, and it's split if that saves a fifth of the reading.
+  to search, its ranges are fitted again, and it's split if that saves a fifth of the reading. For
+  a band that reads over a fifth of the table, the saving may take several cuts.
 
 Ten million readings load in about 10 seconds, and one more then takes about 20 ms. A batch is held
 in memory, at about 180 bytes a reading, and so are a sample and the matches that a search prints.
@@ -107,4 +113,5 @@ commands succeed is only tested.
 - Reading options and CSV, and printing matches and their order. Inserts and searches are compared
   with plain lists, and searches of a million readings with awk's.
 - That the trees stay in order, and how well the bands are chosen. Those affect speed and space, but
-  not answers.
+  not answers. Bands are tried on thirty small fleets of up to four models, and on three mixed
+  fleets of a million readings, in one batch and in fifty.

@@ -122,6 +122,7 @@ fn mixed_fleet(ratings: [Int]) -> List<Reading> {
 
 // Each model reaches a power at its own speeds, so each is allowed another tenth of the table.
 test "with any mix of up to four models, a search away from their rated powers reads little" {
+  run_as_written()
   ratings = [3600, 6000, 8000, 11_000, 15_000].filter(_ => each(false, true))
   if not (1 <= ratings.size <= 4) { return }
 

@@ -13,7 +13,7 @@ pub data Learner { layout: read Layout, weight: Int }
 // The bands come back with no rows counted in them yet.
 pub fn Learner.bands_for(self, powers: Range, take points: List<Point>) -> List<Band> {
   points.sort_by_int(point => point.speed.units)
-  @split(@draft(powers, points))
+  @split(@draft(powers, points)).bands
 }
 
 // A band, with the points that it was fitted to and what it would cost to search. An exception
@@ -37,29 +37,60 @@ fn Learner.draft(self, powers: Range, among: [Point]) -> Draft {
   }
 }
 
-fn Learner.split(self, whole: Draft) -> List<Band> {
+// The bands that a draft became, and what a search in one of them is expected to cost.
+data Division { bands: List<Band>, cost: Int }
+
+fn Learner.split(self, whole: Draft) -> Division {
+  unsplit = Division { bands: [whole.band], cost: whole.cost }
+
   // The exception list is in order of power, so a band with no ranges wastes nothing.
-  if whole.band.speeds.is_empty() { return [whole.band] }
+  if whole.band.speeds.is_empty() { return unsplit }
 
   powers = whole.band.powers
+  var last_parts: (Draft, Draft)? = none
   for cut in possible_cuts(powers, whole.points) {
     lower = @draft(Range { low: powers.low, high: cut }, whole.points)
     upper = @draft(Range { low: cut + step, high: powers.high }, whole.points)
-    if is_wasteful(whole.cost, (lower.cost + upper.cost) / 2, @layout)
-        and not is_too_thin(whole, lower, upper) {
-      return @split(lower) + @split(upper)
+    if is_too_thin(whole, lower, upper) { continue }
+    if is_wasteful(whole.cost, (lower.cost + upper.cost) / 2, @layout) {
+      return @split_both(lower, upper)
     }
+
+    last_parts = (lower, upper)
   }
 
-  [whole.band]
+  // A cut may only pay once its parts are split too. If each has some turbine model's rated power,
+  // then each spans nearly all the speeds that the whole does. So look ahead from the last usable
+  // cut, as halving the powers is the likeliest to part the models.
+  if is_worth_looking_ahead(whole.cost, @layout) and last_parts is some((lower, upper)) {
+    divided = @split_both(lower, upper)
+    if is_wasteful(whole.cost, divided.cost, @layout) { return divided }
+  }
+
+  unsplit
 }
+
+fn Learner.split_both(self, lower: Draft, upper: Draft) -> Division {
+  below = @split(lower)
+  above = @split(upper)
+  bands = below.bands + above.bands
+
+  // An empty part isn't counted, or the gap between any two readings would be worth cutting out.
+  if lower.rows == 0 { return Division { bands, cost: above.cost } }
+  if upper.rows == 0 { return Division { bands, cost: below.cost } }
+  Division { bands, cost: (below.cost + above.cost) / 2 }
+}
+
+// Looking ahead takes time, and finer bands have more exceptions. So it's only for a band that
+// reads over a fifth of the table.
+fn is_worth_looking_ahead(cost: Int, layout: Layout) -> Bool { 5 * cost > layout.rows() }
 
 // A part that's narrower than the noise only looks cheap because its rows became exceptions.
 fn is_too_thin(whole: Draft, lower: Draft, upper: Draft) -> Bool {
   4 * (lower.exceptions + upper.exceptions - whole.exceptions) > min(lower.rows, upper.rows)
 }
 
-// A band is wasteful if a search in one of its two parts would cost a fifth less. To keep the
+// A band is wasteful if a search in one of its parts would cost a fifth less. To keep the
 // mapping tiny, that also has to come to a page, and to a 500th of the table.
 fn is_wasteful(cost: Int, cost_of_a_part: Int, layout: Layout) -> Bool {
   saving = cost - cost_of_a_part

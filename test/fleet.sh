@@ -26,8 +26,8 @@ pages_read() {
   "$PROGRAM" search db --count "$@" | awk '/^read:/ { gsub(",", ""); print $5 }'
 }
 
-# Covers every search 100 kW wide between two powers. A search loses no band as it slides up until it
-# starts at the top of one, so it's enough to try those, and the last.
+# Covers every search 100 kW wide between two powers. A search loses no band as it slides up until
+# it starts at the top of one, so it's enough to try those, and the last.
 expect_cheap_within() {
   scan=$(pages_read --plan scan)
   "$PROGRAM" bands db | awk -v low="$1" -v high="$2" '
@@ -58,3 +58,7 @@ for batches in 1 50; do
     expect_cheap_within 5000 5100
   done
 done
+
+# With one model, README.md's example stays within a tenth of its 569 pages.
+load 1 1
+[ "$(pages_read --power 2000..2500)" -le 625 ]
