@@ -65,7 +65,7 @@ test "after any inserts, both plans agree with a plain list" (steps: [Step; 6], 
 }
 
 fn expect_search_agrees(query: Query, model: [Reading]) {
-  Query { powers, speeds } = query
+  Query { powers, speeds, .. } = query
   expected = model
     .filter(row => powers.low <= row.power <= powers.high)
     .filter(row => speeds.low <= row.speed <= speeds.high)

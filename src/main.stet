@@ -7,11 +7,10 @@ import ./audit
 import ./database
 import ./insert
 import ./pager { Damaged, PageSize }
-import ./query { Query }
-import ./range { Range, everything }
 import ./reading { Reading }
 import ./sample
 import ./search
+import ./selection { Selection }
 import ./show
 import ./tree { Store }
 
@@ -69,7 +68,7 @@ type Command =
   // add readings from CSV, in a file or on standard input
   | insert(database: cli.File, file: cli.FileOrDash?)
   // print matching readings as CSV, and a report on standard error
-  | search(database: cli.File, SearchOptions)
+  | search(database: cli.File, Selection, SearchOptions)
   | bands(database: cli.File)          // print the mapping from power to speed
   | check(database: cli.File)          // verify every page, and that every reading is covered
   | sample(count: u32, SampleOptions)  // print made-up readings as CSV
@@ -83,20 +82,11 @@ data CreateOptions {
 CreateOptions is cli.Cli { page_size as "--page-size BYTES" }
 
 data SearchOptions {
-  power: Range?,         // in kW, such as 2000..2500, 7000.., ..0 or 0
-  speed: Range?,         // in m/s, written in the same way
   plan: search.Method?,  // overrule the planner
   count: Bool,           // print just the report, on standard output
 }
 
-SearchOptions is cli.Cli {
-  power as "--power RANGE", speed as "--speed RANGE", plan as "--plan"
-}
-
-spec fn SearchOptions.asks_for(self, row: Reading) -> Bool {
-  (if @power is some(powers) { powers.low <= row.power <= powers.high } else { true })
-    and (if @speed is some(speeds) { speeds.low <= row.speed <= speeds.high } else { true })
-}
+SearchOptions is cli.Cli { plan as "--plan" }
 
 data SampleOptions {
   seed: Int = 1,  // the same seed gives the same readings
@@ -146,7 +136,7 @@ fn read_batch(file: Path?) -> List<reading.NewReading> {
 type NoFinalNewline {}
 type NotUtf8 {}
 
-fn run_search(folder: Path, options: SearchOptions) {
+fn run_search(folder: Path, selected: Selection, options: SearchOptions) {
   // Unless it's overruled, a search scans exactly when the mapping is estimated to read more pages.
   claim before search.run(_, searched, method, _) {
     if options.plan is some(forced) {
@@ -157,20 +147,24 @@ fn run_search(folder: Path, options: SearchOptions) {
     }
   }
 
-  // It prints exactly the stored readings that are in the ranges which were asked for, once each.
+  // It prints exactly the stored readings that were asked for, once each.
   claim if succeeds and not options.count { print_readings.calls.size == 1 }
   claim before print_readings(printed) {
     last database.load_manifest returned loaded and every store: Store {
       if store.matches_disk() and loaded.is_exact(store) {
         every row: Reading {
           printed.count_of(row)
-            == if options.asks_for(row) { loaded.readings.contents(store).count_of(row) } else { 0 }
+            == if selected.asks_for(row) {
+              loaded.readings.contents(store).count_of(row)
+            } else {
+              0
+            }
         }
       }
     }
   }
 
-  query = Query { powers: options.power else everything, speeds: options.speed else everything }
+  query = selected.query()
 
   // Nothing is printed until the search is over, so damage can't leave part of an answer, and a
   // slow reader doesn't hold the lock.
@@ -213,7 +207,7 @@ fn run(command: Command) {
   match command {
     :create(folder, options) => database.create(folder.path(), options.page_size)
     :insert(folder, file) => run_insert(folder.path(), file?.path())
-    :search(folder, options) => run_search(folder.path(), options)
+    :search(folder, selected, options) => run_search(folder.path(), selected, options)
     :bands(folder) =>
       print_line(database.view(folder.path(), opened => show.bands(opened.manifest)))
     :check(folder) => run_check(folder.path())

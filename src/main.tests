@@ -128,6 +128,76 @@ test "a search scans just when the mapping is estimated to read more pages" with
   })
 }
 
+// Starts with a database in the folder farm, whose readings lie on both sides of a midnight.
+fn with_three_days(scene: fn()) {
+  scenarios.run(main, autostart: false, () => {
+    batch = """
+      turbine,time,speed,power
+      T01,2026-11-30T23:50:00Z,8.2,2178.4
+      T07,2026-11-30T23:50:00Z,9,0
+      T01,2026-12-01T00:00:00Z,8.4,2350
+      T07,2026-12-01T01:00:00+01:00,9.5,-12
+      T070,2026-12-01T12:00:00Z,10,0
+      T07,2026-12-02T00:00:00Z,11.1,5509.32
+      T07,2026-12-02T00:00:00Z,11.1,5509.32
+
+      """
+    expect run_command("create farm") == CommandResult {}
+    expect run_command("insert farm", input: batch).stdout == "inserted 7 readings, 7 in all\n"
+    scene()
+  })
+}
+
+test "a search picks readings by turbine, time and id" with scenarios {
+  with_three_days(() => {
+    day = "--since 2026-12-01 --before 2026-12-02T01:00:00+01:00"
+    idle = "4,T07,2026-12-01T00:00:00Z,9.500,-12.000\n"
+    expect run_command("search farm --turbine T07 --turbine T01 {day}").stdout
+      == "{output_header}3,T01,2026-12-01T00:00:00Z,8.400,2350.000\n{idle}"
+    expect run_command("search farm --id 3..4 --power ..0").stdout == output_header + idle
+
+    unknown = run_command("search farm --turbine T99")
+    expect unknown.exit_code == 0 and unknown.stdout == output_header
+  })
+}
+
+test "turbine, time and id change neither the plan nor the reads, but add waste" with scenarios {
+  with_farm(() => {
+    command = "search db --count {each("--power 101..103", "--speed 101..103")}"
+    (narrower, matches) = each(
+      ("--id 103", 1),
+      ("--turbine A02", 0),
+      ("--since 1970-01-01", 3),
+      ("--before 1970-01-01", 0),
+    )
+    plain = run_command(command).stdout
+    report = run_command("{command} {narrower}").stdout
+    expect report.lines()[..2] == plain.lines()[..2]
+    expect numbers_at("read:", report) == numbers_at("read:", plain)
+    expect numbers_at("matches:", report) == [matches]
+    expect numbers_at("wasted:", report)[0] == numbers_at("read:", report)[0] - matches
+  })
+}
+
+test "a malformed selection is refused" with scenarios {
+  with_database(() => {
+    for (arguments, complaint) in [
+      ("--since yesterday", "--since must be a time"),
+      ("--since 2026-12-01T00:00:00", "--since must be a time"),
+      ("--before 2026-02-30", "--before must be a time"),
+      ("--since 2026-12-02 --before 2026-12-01", "earlier than --before"),
+      ("--since 2026-12-01 --before 2026-12-01T01:00:00+01:00", "earlier than --before"),
+      ("--id 1.5", "--id must be N"),
+      ("--id 2..1", "--id must be N"),
+      ("--turbine=", "--turbine must be 1 to 64 bytes"),
+      ("--turbine A01 --turbine {"x".repeat(65)}", "--turbine must be 1 to 64 bytes"),
+    ] {
+      refused = run_command("search db {arguments}")
+      expect refused.exit_code == 2 and refused.stdout == "" and refused.stderr.contains(complaint)
+    }
+  })
+}
+
 test "bands and check describe the database" with scenarios {
   with_database(() => {
     summary = "2 readings in 1 page, 3 bands, 0 exceptions in 0 pages\n"

@@ -1,16 +1,34 @@
 // What a search asks for, and how it's rewritten as speed ranges plus exceptions.
+import time { Timestamp }
 import ./mapping { Mapping }
-import ./range { Range, any_has, everything }
-import ./reading { Reading }
+import ./range { IdRange, Range, any_has, every_id, everything }
+import ./reading { Reading, Turbine }
 
-pub data Query { powers: Range = everything, speeds: Range = everything }
+// Only the powers and the speeds decide which pages are read.
+pub data Query {
+  powers: Range = everything,
+  speeds: Range = everything,
+  ids: IdRange = every_id,
+  turbines: List<Turbine> = [],  // If there are none, any turbine matches.
+  since: Timestamp? = none,
+  before: Timestamp? = none,
+}
 
 pub fn Query.matches(self, reading: Reading) -> Bool {
   claim result
     == (@powers.low <= reading.power <= @powers.high
-      and @speeds.low <= reading.speed <= @speeds.high)
+      and @speeds.low <= reading.speed <= @speeds.high
+      and @ids.low <= reading.id <= @ids.high
+      and (@turbines.is_empty() or any name in @turbines { name == reading.turbine })
+      and (if @since is some(start) { start <= reading.time } else { true })
+      and (if @before is some(end) { reading.time < end } else { true }))
 
-  @powers.has(reading.power) and @speeds.has(reading.speed)
+  @powers.has(reading.power)
+    and @speeds.has(reading.speed)
+    and @ids.low <= reading.id <= @ids.high
+    and (@turbines.is_empty() or @turbines.has(reading.turbine))
+    and not (@since is some(start) and reading.time < start)
+    and not (@before is some(end) and end <= reading.time)
 }
 
 // What a scan takes from these readings.

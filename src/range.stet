@@ -1,4 +1,4 @@
-// Ranges of wind speed or of power.
+// Ranges of wind speed, of power and of ids.
 import bytes { Bytes }
 
 // A wind speed in m/s, or a power in kW.
@@ -47,14 +47,8 @@ pub Range is Shown, FromText {
   misfit = "must be N, LOW..HIGH, LOW.. or ..HIGH, with LOW <= HIGH and at most 3 decimal places"
 
   fn read(text: Str) -> Range? {
-    (first, second) = text.cut_text("..")
-    last = second else first
-    low = if first == "" { everything.low } else { try Measure.read(first) }
-    high = if last == "" { everything.high } else { try Measure.read(last) }
-
-    // "0...5" could end at 5 or at .5.
-    if text == "" or text.contains("...") or low > high { return none }
-    Range { low, high }
+    (low, high) = try read_ends(text, number => Measure.read(number)?.units)
+    Range { low: Measure.units(low), high: Measure.units(high) }
   }
 
   fn text(self) -> Text {
@@ -62,6 +56,33 @@ pub Range is Shown, FromText {
     high = if @high == everything.high { "" } else { "{@high}" }
     "{low}..{high}"
   }
+}
+
+// Both ends are included.
+pub data IdRange { low: Int, high: Int } where low <= high
+
+pub const every_id = IdRange { low: Int.min_value(), high: Int.max_value() }
+
+pub IdRange is Shown, FromText {
+  misfit = "must be N, LOW..HIGH, LOW.. or ..HIGH, with whole numbers and LOW <= HIGH"
+
+  fn read(text: Str) -> IdRange? {
+    (low, high) = try read_ends(text, number => number.to_int())
+    IdRange { low, high }
+  }
+
+  fn text(self) -> Text { "{@low}..{@high}" }
+}
+
+fn read_ends(text: Str, read_number: fn(Str) -> Int?) -> (Int, Int)? {
+  (first, second) = text.cut_text("..")
+  last = second else first
+  low = if first == "" { Int.min_value() } else { try read_number(first) }
+  high = if last == "" { Int.max_value() } else { try read_number(last) }
+
+  // "0...5" could end at 5 or at .5.
+  if text == "" or text.contains("...") or low > high { return none }
+  (low, high)
 }
 
 pub fn any_has(ranges: [Range], value: Measure) -> Bool {

@@ -25,3 +25,15 @@ expect Range.read("-2.5") == between(-2.5, -2.5)
 test "a range that's backwards, ambiguous or too fine is refused" {
   expect Range.read(each("", "2..1", "0...5", "1..2..3", "1.0001", "low..")) is none
 }
+
+test "a range of ids is written like the others, with whole numbers" (ids: IdRange) {
+  expect IdRange.read("{ids}") == ids
+  expect IdRange.read("{ids.low}") == IdRange { low: ids.low, high: ids.low }
+  expect IdRange.read("{ids.low}..") == IdRange { low: ids.low, high: every_id.high }
+  expect IdRange.read("..{ids.high}") == IdRange { low: every_id.low, high: ids.high }
+}
+
+test "a range of ids that's backwards, fractional or too large is refused" {
+  expect IdRange.read(each("", "2..1", "1...5", "1..2..3", "1.5", "1.", "9223372036854775808"))
+    is none
+}
