@@ -24,9 +24,12 @@ pub spec fn Manifest.keeps_rules(self, store: Store) -> Bool {
 
 // Each stored reading is covered by its band's ranges, or else is on the exception list, which has
 // nothing more.
-pub spec fn Manifest.is_exact(self, store: Store) -> Bool {
+pub spec fn Manifest.is_exact(self, store: Store) -> Bool { @is_exact_with([], store) }
+
+// The same, once these exceptions have been added to the list.
+pub spec fn Manifest.is_exact_with(self, unwritten: [Reading], store: Store) -> Bool {
   @has_sound_trees(store) and every reading: Reading {
-    @exceptions.contents(store).count_of(reading)
+    @exceptions.contents(store).count_of(reading) + unwritten.count_of(reading)
       == if @mapping.covers(reading) { 0 } else { @readings.contents(store).count_of(reading) }
   }
 }

@@ -1,5 +1,9 @@
 // Helpers that several modules' tests share.
 import time
+import ./audit
+import ./database { Manifest, change, create, view }
+import ./insert
+import ./mapping { Band }
 import ./range { Measure, Range }
 import ./reading { NewReading, Reading }
 import ./sample
@@ -40,4 +44,27 @@ pub fn as_csv(readings: [Reading]) -> Text {
   var written = List<u8>()
   reading.write_csv(readings, bytes => written.extend(bytes))
   written.utf8_lossy()
+}
+
+// Commits the readings, audits the database, and returns its new manifest.
+pub fn commit(readings: [Reading]) -> Manifest {
+  change(
+    "db",
+    (edit opened, edit free) => insert.add(edit opened, edit free, readings.map(without_id)),
+  )
+  view("db", opened => {
+    audit.check(opened)
+    expect opened.manifest.exceptions.rows() * 5 <= opened.manifest.readings.rows()
+    copy opened.manifest
+  })
+}
+
+// Makes a database of 2,000 readings whose power equals their speed.
+pub fn straight_line() -> Manifest {
+  create("db", 512)
+  commit(List.filled_by(2000, at => reading_of(0, whole(at), whole(at))))
+}
+
+pub fn band_for(manifest: Manifest, power: Measure) -> Band {
+  manifest.mapping.bands.first_where(band => band.powers.has(power)) else panic("bands have no gap")
 }

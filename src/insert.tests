@@ -1,22 +1,13 @@
 import random
 import system { FakeDisk }
-import ./audit
-import ./database { change, create, view }
-import ./fixtures { between, reading_of, whole, without_id }
-import ./range { Measure }
+import ./database { create, view }
+import ./fixtures { band_for, between, commit, reading_of, straight_line, whole }
+import ./query { Query }
+import ./range { Measure, Range, everything }
 import ./sample
+import ./search
 
 with Fs, Disk, FileInfo, FileControl = FakeDisk.new()
-
-// Commits the readings, audits the database, and returns its new manifest.
-fn commit(readings: [Reading]) -> Manifest {
-  change("db", (edit opened, edit free) => add(edit opened, edit free, readings.map(without_id)))
-  view("db", opened => {
-    audit.check(opened)
-    expect opened.manifest.exceptions.rows() * 5 <= opened.manifest.readings.rows()
-    copy opened.manifest
-  })
-}
 
 // How power depends on speed, in one batch.
 type Curve = rising | falling | noisy | stepped | stopped | unrelated | extreme
@@ -76,16 +67,6 @@ fn expect_search_agrees(query: Query, model: [Reading]) {
       expect report.pages_read == search.estimate(opened, query).pages_for(method)
     }
   })
-}
-
-// Makes a database of 2,000 readings whose power equals their speed.
-fn straight_line() -> Manifest {
-  create("db", 512)
-  commit(List.filled_by(2000, at => reading_of(0, whole(at), whole(at))))
-}
-
-fn band_for(manifest: Manifest, power: Measure) -> Band {
-  manifest.mapping.bands.first_where(band => band.powers.has(power)) else panic("bands have no gap")
 }
 
 test "one outlier is listed, and a crowd of them gets a range" {
@@ -163,36 +144,6 @@ test "a mapping that can't keep its exceptions few gives way to one band" {
   manifest = commit(readings)
   expect manifest.mapping.bands.map(band => band.speeds) == [[everything]]
   expect manifest.exceptions.rows() == 0
-}
-
-test "an insert brings the exceptions within the limit, even if no band is stale" {
-  _ = straight_line()
-
-  // List the lowest 400 powers, which is just a fifth of the table, and let no band look dearer.
-  listed = Band { powers: Range { low: everything.low, high: 399 }, speeds: [] }
-  rest = Band { powers: Range { low: 399.001, high: everything.high }, speeds: [everything] }
-  change("db", (edit opened, edit free) => {
-    two_bands = readmit(opened, everything, Mapping().with_bands(everything, [listed, rest]))
-    install(edit opened, edit free, two_bands, layout_of(opened))
-    opened.manifest.mapping.record_costs(everything, _ => 1_000_000)
-  })
-
-  covered = reading_of(0, 1000, 1000)
-  outlier = reading_of(0, 1000, 0)
-  expect commit([covered, covered, covered, covered, outlier]).exceptions.rows() == 401
-  expect commit([outlier]).exceptions.rows() <= 2
-}
-
-test "bands that are learned from a sample still account for every reading" {
-  create("db", 4096)
-  before = commit(List.filled_by(8000, at => reading_of(0, whole(at), whole(at))))
-  change("db", (edit opened, edit free) => {
-    layout = layout_of(opened)
-    install(edit opened, edit free, relearn(opened, everything, layout, max_points: 3000), layout)
-  })
-
-  after = commit([])
-  expect after.mapping != before.mapping and after.mapping.bands.size > 30
 }
 
 test "small inserts reuse the pages that earlier ones freed" {

@@ -1,0 +1,35 @@
+import system { FakeDisk }
+import ./database { change, create }
+import ./fixtures { commit, reading_of, straight_line, whole }
+
+with Fs, Disk, FileInfo, FileControl = FakeDisk.new()
+
+test "an insert brings the exceptions within the limit, even if no band is stale" {
+  _ = straight_line()
+
+  // List the lowest 400 powers, which is just a fifth of the table, and let no band look dearer.
+  listed = Band { powers: Range { low: everything.low, high: 399 }, speeds: [] }
+  rest = Band { powers: Range { low: 399.001, high: everything.high }, speeds: [everything] }
+  change("db", (edit opened, edit free) => {
+    two_bands = readmit(opened, everything, Mapping().with_bands(everything, [listed, rest]))
+    install(edit opened, edit free, two_bands, layout_of(opened))
+    opened.manifest.mapping.record_costs(everything, _ => 1_000_000)
+  })
+
+  covered = reading_of(0, 1000, 1000)
+  outlier = reading_of(0, 1000, 0)
+  expect commit([covered, covered, covered, covered, outlier]).exceptions.rows() == 401
+  expect commit([outlier]).exceptions.rows() <= 2
+}
+
+test "bands that are learned from a sample still account for every reading" {
+  create("db", 4096)
+  before = commit(List.filled_by(8000, at => reading_of(0, whole(at), whole(at))))
+  change("db", (edit opened, edit free) => {
+    layout = layout_of(opened)
+    install(edit opened, edit free, relearn(opened, everything, layout, max_points: 3000), layout)
+  })
+
+  after = commit([])
+  expect after.mapping != before.mapping and after.mapping.bands.size > 30
+}
