@@ -1,9 +1,10 @@
 // A copy-on-write B+ tree of readings. The table is one, ordered by speed, and the exception list
 // is another, ordered by power. Readings with equal keys stay in the order that they were added.
-part tree_model, tree_lemmas
+part tree_removal, tree_model, tree_lemmas
 
 import bytes { Bytes }
 import ./pager { Address, Damaged, FreePages, Pager }
+import ./query { Query }
 import ./range { Measure, Range, any_has }
 import ./reading { Reading }
 
@@ -179,13 +180,26 @@ pub fn Tree.update(
 
   added.sort_by_int(reading => @order.key(reading).units)
   update = Update { pager, order: @order, removed }
-  var level = if @root is some(root) {
+  subtrees = if @root is some(root) {
     update.rewrite(edit free, root, added)
   } else {
     update.write_leaves(edit free, added)
   }
 
-  spec subtrees = level
+  @root = update.write_root(edit free, subtrees)
+}
+
+type Update { pager: read Pager, order: Column, removed: Range? }
+
+// Joins the subtrees into one, unless there are none.
+fn Update.write_root(self, edit free: FreePages, subtrees: [Link]) -> Link? {
+  claim every store: Store {
+    if succeeds and store.matches_disk() and store.are_sound(subtrees, @order) {
+      store.holds(if result is some(root) { [root] } else { [] }, @order, store.below_all(subtrees))
+    }
+  }
+
+  var level = copy subtrees
   while level.size > 1 {
     invariant every store: Store {
       if store.matches_disk() and store.are_sound(subtrees, @order) {
@@ -193,13 +207,11 @@ pub fn Tree.update(
       }
     }
 
-    level = update.write_branches(edit free, level)
+    level = @write_branches(edit free, level)
   }
 
-  @root = level.first()
+  level.first()
 }
-
-type Update { pager: read Pager, order: Column, removed: Range? }
 
 // Returns the subtrees that take the place of `link`'s.
 fn Update.rewrite(self, edit free: FreePages, link: Link, added: [Reading]) -> List<Link> {

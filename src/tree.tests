@@ -3,7 +3,7 @@ import random
 import system { FakeDisk }
 import time
 import ./fixtures { between, reading_of, whole }
-import ./range { everything }
+import ./range { IdRange, everything }
 
 with Fs, Disk, FileInfo, FileControl = FakeDisk.new()
 
@@ -40,6 +40,68 @@ test "a tree agrees with a sorted list, and leaves its last version whole" (
     expect tree.readings_in(pager, everything) == model
     expect tree.rows() == model.size and tree.pages() == tree.links(pager).size
     expect old_tree.readings_in(pager, everything) == old_model
+  }
+}
+
+data Removal { added: u8, speeds: (Speed, Speed)?, ids: (u8, u8) }
+
+test "a removal agrees with a sorted list, and leaves the last version whole" (
+  steps: [Removal; 5],
+  seed: u8,
+) {
+  pager = Pager(io.open_to_write("pages"), 256)
+  var tree = Tree { order: :speed }, model = List<Reading>(), rng = random.new(seed)
+  var free = FreePages.all_but([])
+  for step in steps {
+    added = List.filled_by(step.added, i => {
+      Reading { ..reading_of(i, whole(rng.below(21)), 0), turbine: "x".repeat(1 << rng.below(7)) }
+    })
+
+    tree.update(pager, edit free, added)
+    old_tree = tree
+    old_model = (model + added).sorted_by(reading => reading.speed)
+
+    speeds = step.speeds.map(((one, other)) => between(one, other)) else everything
+    ids = IdRange { low: min(step.ids.0, step.ids.1), high: max(step.ids.0, step.ids.1) }
+    var removed = List<Reading>()
+    tree.remove_matches(pager, edit free, Query { speeds, ids }, rows => removed.extend(rows))
+
+    expect removed
+      == old_model.filter(row => speeds.has(row.speed) and ids.low <= row.id <= ids.high)
+    model = old_model.filter(row => not removed.has(row))
+    expect tree.readings_in(pager, everything) == model
+    expect tree.rows() == model.size and tree.pages() == tree.links(pager).size
+    expect old_tree.readings_in(pager, everything) == old_model
+  }
+}
+
+test "removing one reading writes its leaf and the branches, and removing none writes nothing" {
+  pager = Pager(io.open_to_write("pages"), 1024)
+  var tree = Tree { order: :speed }, free = FreePages.all_but([])
+  tree.update(pager, edit free, List.filled_by(5000, i => reading_of(i, whole(i), 0)))
+  pages_after = free.taken.size + 1 + tree.links(pager).count(link => not link.is_leaf())
+  for _ in 0..2 {
+    tree.remove_matches(pager, edit free, Query { ids: IdRange { low: 70, high: 70 } }, _ => {})
+    expect tree.rows() == 4999 and free.taken.size == pages_after
+  }
+}
+
+test "pages stay half full, as readings are removed a few at a time" {
+  pager = Pager(io.open_to_write("pages"), 512)
+  var tree = Tree { order: :speed }, free = FreePages.all_but([]), rng = random.new(1)
+  speeds = each(3, 100, 5000)
+  readings = List.filled_by(2000, i => reading_of(i, whole(rng.below(speeds)), 0))
+  tree.update(pager, edit free, readings)
+  for gone in 50..=2000 by 50 {
+    tree.remove_matches(
+      pager,
+      edit free,
+      Query { ids: IdRange { low: 0, high: gone - 1 } },
+      _ => {},
+    )
+    var fresh = Tree { order: :speed }
+    fresh.update(pager, edit free, copy readings[gone..])
+    expect tree.pages() <= 2 * fresh.pages()
   }
 }
 
