@@ -14,9 +14,13 @@ pub data Manifest {
   readings: Tree = Tree { order: :speed },
   exceptions: Tree = Tree { order: :power },
   mapping: Mapping = Mapping(),
+  removed_rows: Int = 0,  // All that have ever been removed.
 }
 
 Manifest is Bytes { is_saved = true }
+
+// Each id so far went to a reading that's either stored or removed.
+pub fn Manifest.last_id(self) -> Int { @readings.rows() + @removed_rows }
 
 pub spec fn Manifest.keeps_rules(self, store: Store) -> Bool {
   @is_exact(store) and @has_few_exceptions(store)

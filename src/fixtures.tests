@@ -1,10 +1,11 @@
 // Helpers that several modules' tests share.
+import random
 import time
 import ./audit
 import ./database { Manifest, change, create, view }
 import ./insert
 import ./mapping { Band }
-import ./range { Measure, Range }
+import ./range { Measure, Range, everything }
 import ./reading { NewReading, Reading }
 import ./sample
 
@@ -52,6 +53,10 @@ pub fn commit(readings: [Reading]) -> Manifest {
     "db",
     (edit opened, edit free) => insert.add(edit opened, edit free, readings.map(without_id)),
   )
+  audited()
+}
+
+pub fn audited() -> Manifest {
   view("db", opened => {
     audit.check(opened)
     expect opened.manifest.exceptions.rows() * 5 <= opened.manifest.readings.rows()
@@ -67,4 +72,19 @@ pub fn straight_line() -> Manifest {
 
 pub fn band_for(manifest: Manifest, power: Measure) -> Band {
   manifest.mapping.bands.first_where(band => band.powers.has(power)) else panic("bands have no gap")
+}
+
+// How power depends on speed, in one batch.
+pub type Curve = rising | falling | noisy | stepped | stopped | unrelated | extreme
+
+pub fn Curve.power_at(self, speed: Int, edit rng: random.Rng) -> Measure {
+  match self {
+    :rising => whole(speed)
+    :falling => whole(255 - speed)
+    :noisy => whole(if rng.chance(0.05) { 0 } else { speed + rng.below(10) })
+    :stepped => whole(speed / 64 * 64)
+    :stopped => 0
+    :unrelated => whole(rng.below(256))
+    :extreme => if speed < 128 { everything.low } else { everything.high }
+  }
 }

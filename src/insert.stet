@@ -1,8 +1,8 @@
 // Adds readings to a database.
-import ./database { Database }
+import ./database { Database, Manifest }
 import ./pager { FreePages }
 import ./reading { NewReading, Reading }
-import ./tree { Store, Tree }
+import ./tree { Store }
 import ./upkeep
 
 pub fn add(edit database: Database, edit free: FreePages, batch: [NewReading]) {
@@ -18,7 +18,7 @@ pub fn add(edit database: Database, edit free: FreePages, batch: [NewReading]) {
   // The table gains the batch, and loses nothing.
   claim every store: Store {
     if succeeds and store.matches_disk() and before.is_exact(store) {
-      adds_batch(before.readings, database.manifest.readings, batch, store)
+      adds_batch(before, database.manifest, batch, store)
     }
   }
 
@@ -31,7 +31,7 @@ pub fn add(edit database: Database, edit free: FreePages, batch: [NewReading]) {
     }
   }
 
-  readings = numbered(batch, database.manifest.readings.rows())
+  readings = numbered(batch, database.manifest.last_id())
   if readings.is_empty() { return }
 
   exceptions = database.manifest.mapping.admit(readings)
@@ -40,11 +40,16 @@ pub fn add(edit database: Database, edit free: FreePages, batch: [NewReading]) {
 }
 
 // Whether the new table has the old one's readings and the batch's, and no others.
-pub spec fn adds_batch(before: Tree, after: Tree, batch: [NewReading], store: Store) -> Bool {
-  earlier = before.contents(store)
+pub spec fn adds_batch(
+  before: Manifest,
+  after: Manifest,
+  batch: [NewReading],
+  store: Store,
+) -> Bool {
+  earlier = before.readings.contents(store)
   every reading: Reading {
-    after.contents(store).count_of(reading)
-      == earlier.count_of(reading) + Int(is_from(batch, earlier.size, reading))
+    after.readings.contents(store).count_of(reading)
+      == earlier.count_of(reading) + Int(is_from(batch, before.last_id(), reading))
   }
 }
 

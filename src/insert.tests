@@ -1,28 +1,13 @@
 import random
 import system { FakeDisk }
 import ./database { create, view }
-import ./fixtures { band_for, between, commit, reading_of, straight_line, whole }
+import ./fixtures { Curve, band_for, between, commit, reading_of, straight_line, whole }
 import ./query { Query }
 import ./range { Measure, Range, everything }
 import ./sample
 import ./search
 
 with Fs, Disk, FileInfo, FileControl = FakeDisk.new()
-
-// How power depends on speed, in one batch.
-type Curve = rising | falling | noisy | stepped | stopped | unrelated | extreme
-
-fn Curve.power_at(self, speed: Int, edit rng: random.Rng) -> Measure {
-  match self {
-    :rising => whole(speed)
-    :falling => whole(255 - speed)
-    :noisy => whole(if rng.chance(0.05) { 0 } else { speed + rng.below(10) })
-    :stepped => whole(speed / 64 * 64)
-    :stopped => 0
-    :unrelated => whole(rng.below(256))
-    :extreme => if speed < 128 { everything.low } else { everything.high }
-  }
-}
 
 table BatchSize | rows: Size {
   large         | 200

@@ -99,7 +99,7 @@ fn run_insert(folder: Path, file: Path?) {
       and last database.load_manifest returned loaded
       and every store: Store {
         if store.matches_disk() and loaded.is_exact(store) {
-          insert.adds_batch(loaded.readings, saved.readings, batch, store)
+          insert.adds_batch(loaded, saved, batch, store)
         }
       }
   }

@@ -57,6 +57,17 @@ pub fn Mapping.admit(edit self, readings: [Reading]) -> List<Reading> {
   exceptions
 }
 
+// Stops counting readings that were admitted.
+pub fn Mapping.dismiss(edit self, readings: [Reading]) {
+  claim every reading: Reading { @covers(reading) == (old self).covers(reading) }
+
+  for reading in readings {
+    at = @band_at(reading.power)
+    @bands[at].rows -= 1
+    if not any_has(@bands[at].speeds, reading.speed) { @bands[at].exceptions -= 1 }
+  }
+}
+
 // Rewrites a search by power as a search by speed.
 pub fn Mapping.speeds_for(self, powers: Range) -> List<Range> {
   // Only an exception can be missed.

@@ -10,7 +10,7 @@ pub type Turbine = Text where 1 <= it.size <= 64, "must be 1 to 64 bytes long"
 pub data NewReading { turbine: Turbine, time: time.Timestamp, speed: Measure, power: Measure }
 NewReading is csv.Csv
 
-// Ids count from 1, in the order that the readings were inserted.
+// Ids count from 1, in the order that the readings were inserted, and are never used again.
 pub data Reading { id: Int, turbine: Turbine, time: time.Timestamp, speed: Measure, power: Measure }
 Reading is csv.Csv
 
