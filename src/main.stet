@@ -8,6 +8,7 @@ import ./database
 import ./insert
 import ./pager { Damaged, PageSize }
 import ./reading { Reading }
+import ./remove
 import ./sample
 import ./search
 import ./selection { Selection }
@@ -37,8 +38,11 @@ claim before pager.Pager.reclaim_all_but(reclaimed, kept) {
 }
 
 // Nothing is committed from input whose last line has no newline, as it may have been cut short.
+// Only a removal commits with no input.
 claim before database.Database.commit(_, _) {
-  last io.Reader.read_all returned input and (input.is_empty() or input[input.size - 1] == '\n')
+  if insert.add called or remove.matches never called {
+    last io.Reader.read_all returned input and (input.is_empty() or input[input.size - 1] == '\n')
+  }
 }
 
 // There's no other way to change a database.
@@ -69,6 +73,8 @@ type Command =
   | insert(database: cli.File, file: cli.FileOrDash?)
   // print matching readings as CSV, and a report on standard error
   | search(database: cli.File, Selection, SearchOptions)
+  // remove the readings that a search with these options would print
+  | remove(database: cli.File, Selection)
   | bands(database: cli.File)          // print the mapping from power to speed
   | check(database: cli.File)          // verify every page, and that every reading is covered
   | sample(count: u32, SampleOptions)  // print made-up readings as CSV
@@ -119,7 +125,12 @@ fn run_insert(folder: Path, file: Path?) {
     opened.manifest.readings.rows()
   })
 
-  receipt = "inserted {batch.size.with_noun("reading", "readings")}, {total.with_commas()} in all"
+  inserted = batch.size.with_noun("reading", "readings")
+  print_receipt("inserted {inserted}, {total.with_commas()} in all")
+}
+
+// The change has been committed by now, so losing the output isn't a failure.
+fn print_receipt(receipt: Str) {
   io.write_stdout("{receipt}\n") catch e {
     io.print_error("gust: {receipt}, but couldn't say so on {e.unquoted()}")
   }
@@ -184,6 +195,44 @@ fn run_search(folder: Path, selected: Selection, options: SearchOptions) {
   }
 }
 
+fn run_remove(folder: Path, selected: Selection) {
+  // The saved table is the one that was loaded, less just what a search would print.
+  claim before database.save_manifest(_, saved) {
+    last database.load_manifest returned loaded and every store: Store {
+      if store.matches_disk() and loaded.is_exact(store) {
+        every row: Reading {
+          saved.readings.contents(store).count_of(row)
+            == if selected.asks_for(row) {
+              0
+            } else {
+              loaded.readings.contents(store).count_of(row)
+            }
+        }
+      }
+    }
+  }
+
+  // It's saved in one step, and before success is reported.
+  claim database.save_manifest.calls.size <= 1
+  claim before io.write_stdout(_) { database.Database.commit returned _ }
+
+  // It succeeds just when it's saved.
+  claim succeeds == (database.Database.commit returned _)
+  claim never uses Console except [io.write_stdout]
+
+  if not selected.is_deliberate() {
+    fail cli.invalid("gust", "remove needs an option, and no range can be only \"..\"")
+  }
+
+  query = selected.query()
+  (removed, left) = database.change(folder, (edit opened, edit free) => {
+    count = remove.matches(edit opened, edit free, query)
+    (count, opened.manifest.readings.rows())
+  })
+
+  print_receipt("removed {removed.with_noun("reading", "readings")}, {left.with_commas()} left")
+}
+
 fn run_check(folder: Path) {
   claim before print_line(_) { audit.check returned _ }
 
@@ -208,6 +257,7 @@ fn run(command: Command) {
     :create(folder, options) => database.create(folder.path(), options.page_size)
     :insert(folder, file) => run_insert(folder.path(), file?.path())
     :search(folder, selected, options) => run_search(folder.path(), selected, options)
+    :remove(folder, selected) => run_remove(folder.path(), selected)
     :bands(folder) =>
       print_line(database.view(folder.path(), opened => show.bands(opened.manifest)))
     :check(folder) => run_check(folder.path())
@@ -223,15 +273,24 @@ table Failure | exit_code: u8 {
 }
 
 const in_doubt_advice = "The batch may be stored, so run check for a count before you try again"
+const removal_in_doubt_advice = "The readings may be removed, so run check for a count"
 
 fn Failure.report(self, message: Str) -> u8 {
   io.report(@exit_code, "gust: {system.unquoted_line(message)}")
 }
 
+// Where an option is repeated, other commands take its last value. That could widen a removal.
+fn read_command() -> Command {
+  command = cli.read<Command>("gust")
+  if command is :remove(_, _) { cli.read<Command>("gust", reject_repeats: true) } else { command }
+}
+
 fn main() -> u8 {
-  command = cli.read<Command>("gust") catch e { return cli.report(e) }
+  command = read_command() catch e { return cli.report(e) }
+  advice = if command is :remove(_, _) { removal_in_doubt_advice } else { in_doubt_advice }
   run(command) catch e {
     return match e {
+      cli.Error(problem) => cli.report(problem)
       csv.ParseError(problem) => Failure.refused.report("{problem}")
       csv.RecordError(problem) => Failure.refused.report("{problem}")
       NoFinalNewline(_) =>
@@ -241,7 +300,7 @@ fn main() -> u8 {
       database.FolderError(:has_database) =>
         Failure.refused.report("that folder already has a database")
       io.Error(problem) => Failure.file_error.report("{problem}")
-      database.CommitInDoubt(doubt) => Failure.in_doubt.report("{doubt.cause}. {in_doubt_advice}")
+      database.CommitInDoubt(doubt) => Failure.in_doubt.report("{doubt.cause}. {advice}")
       Damaged(damage) => Failure.damaged.report("the database is damaged: {damage.problem}")
     }
   }

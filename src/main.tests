@@ -1,4 +1,5 @@
 // These tests run the real command on a simulated machine.
+import codec
 import server/scenarios {
   CommandResult, check_all_or_nothing, check_concurrent, main_host, read_file_bytes, remove_file,
   run_command, write_file,
@@ -181,6 +182,7 @@ test "turbine, time and id change neither the plan nor the reads, but add waste"
 
 test "a malformed selection is refused" with scenarios {
   with_database(() => {
+    command = each("search", "remove")
     for (arguments, complaint) in [
       ("--since yesterday", "--since must be a time"),
       ("--since 2026-12-01T00:00:00", "--since must be a time"),
@@ -192,9 +194,91 @@ test "a malformed selection is refused" with scenarios {
       ("--turbine=", "--turbine must be 1 to 64 bytes"),
       ("--turbine A01 --turbine {"x".repeat(65)}", "--turbine must be 1 to 64 bytes"),
     ] {
-      refused = run_command("search db {arguments}")
+      refused = run_command("{command} db {arguments}")
       expect refused.exit_code == 2 and refused.stdout == "" and refused.stderr.contains(complaint)
     }
+  })
+}
+
+test "a removal takes what's selected, and the other readings keep their ids" with scenarios {
+  with_three_days(() => {
+    expect run_command("remove farm --id 7..")
+      == CommandResult { stdout: "removed 1 reading, 6 left\n" }
+    idle = "remove farm --turbine T07 --power ..0 --speed 6..20"
+    expect run_command(idle) == CommandResult { stdout: "removed 2 readings, 4 left\n" }
+    expect run_command(idle) == CommandResult { stdout: "removed 0 readings, 4 left\n" }
+    expect run_command("insert farm", input: "{input_header}T07,2026-12-01T00:00:00Z,9.5,3440.5\n")
+      == CommandResult { stdout: "inserted 1 reading, 5 in all\n" }
+    expect run_command("search farm").stdout == """
+      id,turbine,time,speed,power
+      1,T01,2026-11-30T23:50:00Z,8.200,2178.400
+      3,T01,2026-12-01T00:00:00Z,8.400,2350.000
+      5,T070,2026-12-01T12:00:00Z,10.000,0.000
+      6,T07,2026-12-02T00:00:00Z,11.100,5509.320
+      8,T07,2026-12-01T00:00:00Z,9.500,3440.500
+
+      """
+    expect run_command("remove farm --turbine T01 --turbine T070 --turbine T01").stdout
+      == "removed 3 readings, 2 left\n"
+  })
+}
+
+test "a table that's emptied stays usable" with scenarios {
+  with_farm(() => {
+    for count in [300, 0] {
+      expect run_command("remove db --id 1..").stdout == "removed {count} readings, 0 left\n"
+    }
+
+    expect run_command("check db").stdout
+      == "ok: 0 readings in 0 pages, 1 band, 0 exceptions in 0 pages\n"
+    expect run_command("search db").stdout == output_header
+    expect run_command("insert db", input: input_header + running).stdout
+      == "inserted 1 reading, 1 in all\n"
+    expect run_command("search db").stdout == "{output_header}301,{running}"
+  })
+}
+
+test "a removal that may be a slip is refused, though a search allows it" with scenarios {
+  with_database(() => {
+    before = both_files()
+    for arguments in [
+      "db",
+      "db --power ..",
+      "db --speed .. --turbine A01",
+      "db --id .. --power 0..",
+      "db --id 1 --power ..",
+      "db --power 0 --power 0..",
+      "db --speed 9.. --speed=9..",
+      "db --id 1 --id 2",
+      "db --since 2028-01-01 --since 2026-01-01",
+      "db --before 2026-01-01 --before 2028-01-01",
+      "db --id 1 --count",
+      "db --id 1 --plan scan",
+    ] {
+      expect run_command("search {arguments}").exit_code == 0
+      refused = run_command("remove {arguments}")
+      expect refused.exit_code == 2 and refused.stdout == "" and both_files() == before
+    }
+  })
+}
+
+// What `with_database` made, in the last build that had no removals.
+const old_manifest = "Q3L+1YR8SoF7O59l6YK4Lrtj4MAJ1oHTVaMF+wx8Sq+ZM5216UkuLi0xMi4wMDEAAGAAUS0x"
+  + "Mi4wMDAuLjQxMDAuMDAwAAJhTDkuNDAwLi45LjUwMARKNDEwMC4wMDEuLgAAYACCuC67Y4Q5"
+  + "BS8+r5mH8YMre4er/PoAG9mIiysYNAECTDkuNDAwLi45LjUwMMAAvBkAAQ=="
+
+const old_page = "wR3rogXYXQC80L/YxgnWAhm4JENBMDJiG4DsNmsAOd8uARkcJUNBMDFiG4DsNmsAGqCPPg=="
+
+test "a database from before there were removals carries on from its last id" with scenarios {
+  with_database(() => {
+    var page = codec.from_base64(old_page) else panic("it's base64")
+    page.grow_to(256, 0)
+    write_file("db/gust.pages", page)
+    write_file("db/gust.manifest", codec.from_base64(old_manifest) else panic("it's base64"))
+
+    expect run_command("remove db --id 2").stdout == "removed 1 reading, 1 left\n"
+    expect run_command("insert db two.csv").stdout == "inserted 2 readings, 3 in all\n"
+    expect run_command("search db").stdout == "{output_header}1,{running}3,{running}4,{stopped}"
   })
 }
 
@@ -303,6 +387,7 @@ test "a database isn't made twice, or by accident" with scenarios {
   with_database(() => {
     expect run_command("create db") == failure(1, "that folder already has a database")
     expect run_command("insert other two.csv") == failure(1, "that folder has no database")
+    expect run_command("remove other --id 1") == failure(1, "that folder has no database")
     expect run_command("search .") == failure(1, "that folder has no database")
     expect run_command("insert db none.csv") == failure(3, "\"none.csv\": no such file or folder")
     expect run_command("create other --page-size 255").exit_code == 2
@@ -319,6 +404,7 @@ test "a damaged file is reported, and no rows are printed" with scenarios {
     expect run_command("search db") == damaged
     expect run_command("check db") == damaged
     expect run_command("insert db two.csv") == damaged
+    expect run_command("remove db --id 1") == damaged
   })
 }
 
@@ -365,7 +451,12 @@ test "a file that's cut short is reported, and an insert leaves it alone" with s
     intact = read_file_bytes(name) else panic("the database has this file")
     cut = intact[..each(0, 3, 4, intact.size / 2, intact.size - 1)]
     write_file(name, cut)
-    for command in ["check db", "search db --plan mapping", "insert db farm.csv"] {
+    for command in [
+      "check db",
+      "search db --plan mapping",
+      "insert db farm.csv",
+      "remove db --id 1",
+    ] {
       refused = run_command(command)
       expect refused.exit_code == 4 and refused.stdout == ""
     }
@@ -409,7 +500,7 @@ test "every command agrees on whether a folder is sound, damaged or unused" with
     pages = each(FileState.all)
     manifest.apply("db/gust.manifest")
     pages.apply("db/gust.pages")
-    command = each("check db", "search db", "insert db two.csv")
+    command = each("check db", "search db", "insert db two.csv", "remove db --id 1")
 
     if manifest == :missing and pages != :intact {
       expect run_command(command) == failure(1, "that folder has no database")
@@ -480,8 +571,31 @@ test "a failed insert says so if its batch may be stored" with scenarios {
   })
 }
 
+test "whatever fails, a removal and its mapping are stored whole or not at all" with scenarios {
+  with_used_database(() => {
+    reads: List<Text> = ["search db --plan mapping", "bands db", "check db"]
+    check_all_or_nothing("remove db --id 40..", reads: reads)
+  })
+}
+
+test "a failed removal says so if it may have happened, and frees no id" with scenarios {
+  with_database(() => {
+    outcome = simulate(only: [:error], () => run_command("remove db --id 2"))
+    is_removed = run_command("check db").stdout.starts_with("ok: 1 reading ")
+    if outcome.exit_code == 5 {
+      expect outcome.stderr.contains(removal_in_doubt_advice)
+    } else {
+      expect outcome.exit_code == if is_removed { 0 } else { 3 }
+    }
+
+    expect run_command("insert db two.csv").exit_code == 0
+    expect run_command("search db --id 3..").stdout == "{output_header}3,{running}4,{stopped}"
+  })
+}
+
 table Concurrent | arguments: Str {
   insert         | "insert db two.csv"
+  remove         | "remove db --turbine A02"
   search         | "search db"
   create         | "create other"
 }

@@ -10,7 +10,7 @@ pub data Selection {
   power: Range?,        // in kW, such as 2000..2500, 7000.., ..0 or 0
   speed: Range?,        // in m/s, written in the same way
   id: IdRange?,         // written in the same way, with whole numbers
-  turbine: List<Name>,  // this turbine, or any of them if it's repeated
+  turbine: List<Name>,  // one of the turbines to pick
   since: Instant?,      // from this time on, such as 2026-12-01T06:00:00Z or 2026-12-01 (in UTC)
   before: Instant?,     // up to this time, which is left out
 } where is_in_order(since, before), "--since has to be earlier than --before"
@@ -48,6 +48,14 @@ pub fn Selection.query(self) -> Query {
     since: @since?.time,
     before: @before?.time,
   }
+}
+
+// A forgotten option, or an empty variable in a script, would otherwise take every reading.
+pub fn Selection.is_deliberate(self) -> Bool {
+  self != Selection { power: none, speed: none, id: none, turbine: [], since: none, before: none }
+    and @power != everything
+    and @speed != everything
+    and @id != every_id
 }
 
 pub data Name { turbine: Turbine }

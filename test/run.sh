@@ -26,6 +26,11 @@ END
 "$PROGRAM" insert db in.csv > /dev/full
 "$PROGRAM" check db | grep -q '^ok: 6 readings'
 
+# So does a removal.
+"$PROGRAM" remove --turbine A02 --id 3.. db > /dev/full 2> complaint
+grep -q 'removed 2 readings, 4 left' complaint
+"$PROGRAM" check db | grep -q '^ok: 4 readings'
+
 # Any other command whose output is lost reports a file error.
 for command in "search db" "search db --count" "bands db" "check db" "sample 1"; do
   code=0
