@@ -10,6 +10,7 @@ pub data Band {
   rows: Int = 0,  // This includes the exceptions.
   exceptions: Int = 0,
   learned_cost: Int = 0,  // What it cost to search when it was learned.
+  lost_rows: Int = 0,     // How many have been removed since then.
 }
 
 pub type Mapping { pub readonly bands: List<Band> }
@@ -64,6 +65,7 @@ pub fn Mapping.dismiss(edit self, readings: [Reading]) {
   for reading in readings {
     at = @band_at(reading.power)
     @bands[at].rows -= 1
+    @bands[at].lost_rows += 1
     if not any_has(@bands[at].speeds, reading.speed) { @bands[at].exceptions -= 1 }
   }
 }

@@ -2,8 +2,9 @@ import random
 import system { FakeDisk }
 import time { Timestamp }
 import ./database { Manifest, change, create, view }
-import ./fixtures { Curve, audited, between, commit, reading_of, straight_line, whole }
+import ./fixtures { Curve, audited, band_for, between, commit, reading_of, straight_line, whole }
 import ./range { IdRange }
+import ./sample
 import ./search
 
 with Fs, Disk, FileInfo, FileControl = FakeDisk.new()
@@ -93,4 +94,38 @@ test "the exceptions stay within the limit, when only covered readings are remov
   outliers = List.filled_by(20, at => reading_of(0, whole(100 * at + 50), whole(at)))
   expect commit(outliers).exceptions.rows() == 20
   expect commit_removal(with_ids(41, 2000), 1960).exceptions.rows() <= 12
+}
+
+fn narrow_search() -> search.Estimate {
+  view("db", opened => search.estimate(opened, Query { powers: between(2000, 2500) }))
+}
+
+fn with_speeds_reversed(readings: [Reading]) -> List<Reading> {
+  List.filled_by(readings.size, at => {
+    Reading { ..readings[at], speed: readings[readings.size - 1 - at].speed }
+  })
+}
+
+test "searches recover once bad data is gone, at once or bit by bit, even as good data arrives" {
+  create("db", 512)
+  good = sample.readings(4000, 1)
+  _ = commit(good)
+  _ = commit(with_speeds_reversed(good))
+  expect narrow_search().mapping_pages * 10 > narrow_search().scan_pages * 9
+
+  (count, is_replaced) = each((4000, false), (100, false), (100, true))
+  for gone in 0..4000 by count {
+    if is_replaced { _ = commit(good[gone..gone + count]) }
+    _ = commit_removal(with_ids(4001, 4000 + gone + count), count)
+  }
+
+  expect narrow_search().mapping_pages * 5 < narrow_search().scan_pages
+}
+
+test "a band gives up the range of a crowd that's removed, and other bands are left alone" {
+  _ = straight_line()
+  before = commit(List.filled(30, reading_of(0, 1500, 100)))
+  after = commit_removal(with_ids(2001, 2030), 30)
+  expect band_for(before, 100).speeds.size == 2 and band_for(after, 100).speeds.size == 1
+  expect band_for(after, 1000) == band_for(before, 1000)
 }

@@ -1,7 +1,7 @@
 // Keeps the mapping and the exception list in step with the table.
 import random
 import ./database { Database, Manifest }
-import ./layout { Layout, Leaf }
+import ./layout { Layout, Leaf, exception_cost }
 import ./learn { Learner, Point }
 import ./mapping { Band, Mapping }
 import ./pager { FreePages }
@@ -78,7 +78,13 @@ fn stale_stretches(bands: [Band], layout: Layout) -> List<Range> {
 }
 
 // Waiting until a band costs a quarter more keeps learning in proportion to what's inserted.
-fn is_stale(band: Band, layout: Layout) -> Bool { 4 * layout.cost_of(band) > 5 * band.learned_cost }
+fn is_stale(band: Band, layout: Layout) -> Bool {
+  4 * layout.cost_of(band) > 5 * band.learned_cost or may_be_too_wide(band)
+}
+
+// Removals don't make a band dearer, but they can leave it with ranges that it no longer needs.
+// Each row that it lost was worth covering for up to the price of an exception.
+fn may_be_too_wide(band: Band) -> Bool { 4 * band.lost_rows * exception_cost > band.learned_cost }
 
 // A mapping with new bands for `powers`, and all the exceptions in that range.
 data Relearned { powers: Range, mapping: Mapping, exceptions: List<Reading> }
