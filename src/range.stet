@@ -47,8 +47,11 @@ pub Range is Shown, FromText {
   misfit = "must be N, LOW..HIGH, LOW.. or ..HIGH, with LOW <= HIGH and at most 3 decimal places"
 
   fn read(text: Str) -> Range? {
-    (low, high) = try read_ends(text, number => Measure.read(number)?.units)
-    Range { low: Measure.units(low), high: Measure.units(high) }
+    (first, last) = try ends_of(text)
+    low = if first == "" { everything.low } else { try Measure.read(first) }
+    high = if last == "" { everything.high } else { try Measure.read(last) }
+    if low > high { return none }
+    Range { low, high }
   }
 
   fn text(self) -> Text {
@@ -67,22 +70,22 @@ pub IdRange is Shown, FromText {
   misfit = "must be N, LOW..HIGH, LOW.. or ..HIGH, with whole numbers and LOW <= HIGH"
 
   fn read(text: Str) -> IdRange? {
-    (low, high) = try read_ends(text, number => number.to_int())
+    (first, last) = try ends_of(text)
+    low = if first == "" { every_id.low } else { try first.to_int() }
+    high = if last == "" { every_id.high } else { try last.to_int() }
+    if low > high { return none }
     IdRange { low, high }
   }
 
   fn text(self) -> Text { "{@low}..{@high}" }
 }
 
-fn read_ends(text: Str, read_number: fn(Str) -> Int?) -> (Int, Int)? {
-  (first, second) = text.cut_text("..")
-  last = second else first
-  low = if first == "" { Int.min_value() } else { try read_number(first) }
-  high = if last == "" { Int.max_value() } else { try read_number(last) }
-
+// An end that has no limit is empty.
+fn ends_of(text: Str) -> (Str, Str)? {
   // "0...5" could end at 5 or at .5.
-  if text == "" or text.contains("...") or low > high { return none }
-  (low, high)
+  if text == "" or text.contains("...") { return none }
+  (first, second) = text.cut_text("..")
+  (first, second else first)
 }
 
 pub fn any_has(ranges: [Range], value: Measure) -> Bool {

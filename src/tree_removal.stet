@@ -29,6 +29,26 @@ pub fn Tree.remove_matches(
   update = Update { pager, order: @order, removed: none }
   var packer = Packer {}, pending = @roots(), has_removed = false
   while pending.pop() is some(link) {
+    invariant every store: Store {
+      if store.matches_disk() and @is_sound(store) {
+        store.are_sound(pending, @order) and store.are_sound(packer.leaves, @order)
+      }
+    }
+
+    invariant every store: Store {
+      if store.matches_disk() and @is_sound(store) {
+        every reading: Reading {
+          passed = @contents(store).count_of(reading)
+            - pending.sum(subtree => store.below(subtree).count_of(reading))
+          if query.matches(reading) {
+            packer.copies(store, reading) == 0 and (has_removed or passed == 0)
+          } else {
+            packer.copies(store, reading) == passed
+          }
+        }
+      }
+    }
+
     can_stay = link.is_leaf() and not packer.needs_more(pager.page_size)
     if can_stay and not link.keys.overlaps(keys) {
       packer.keep(update, edit free, link)
@@ -58,6 +78,10 @@ pub fn Tree.remove_matches(
 
 // The new tree's leaves so far, and then the readings that have no page yet.
 type Packer { leaves: List<Link> = [], loose: List<Reading> = [] }
+
+spec fn Packer.copies(self, store: Store, reading: Reading) -> Int {
+  store.below_all(@leaves).count_of(reading) + @loose.count_of(reading)
+}
 
 // Loose readings are spread evenly over their pages, so writing this many at a time fills them
 // well.

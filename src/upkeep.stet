@@ -15,9 +15,10 @@ import ./tree { Store }
 // whatever has gone stale.
 pub fn settle(edit database: Database, edit free: FreePages, take exceptions: List<Reading>) {
   spec before = old database.manifest
+  spec unwritten = old exceptions
   claim database.manifest.readings == before.readings
   claim every store: Store {
-    if succeeds and store.matches_disk() and before.is_exact_with(exceptions, store) {
+    if succeeds and store.matches_disk() and before.is_exact_with(unwritten, store) {
       database.manifest.is_exact(store) and database.manifest.has_few_exceptions(store)
     }
   }
@@ -28,6 +29,12 @@ pub fn settle(edit database: Database, edit free: FreePages, take exceptions: Li
   if not has_too_many_exceptions(database.manifest, unwritten: exceptions.size) {
     database.manifest.exceptions.update(database.pager, edit free, exceptions)
     for powers in stale_stretches(database.manifest.mapping.bands, layout) {
+      invariant every store: Store {
+        if store.matches_disk() and before.is_exact_with(unwritten, store) {
+          database.manifest.is_exact(store)
+        }
+      }
+
       install(edit database, edit free, relearn(database, powers, layout), layout)
     }
 
