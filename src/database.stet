@@ -23,7 +23,7 @@ Manifest is Bytes { is_saved = true }
 pub fn Manifest.last_id(self) -> Int { @readings.rows() + @removed_rows }
 
 pub spec fn Manifest.keeps_rules(self, store: Store) -> Bool {
-  @is_exact(store) and @has_few_exceptions(store)
+  @is_exact(store) and @has_few_exceptions(store) and @has_unique_ids(store)
 }
 
 // Each stored reading is covered by its band's ranges, or else is on the exception list, which has
@@ -41,6 +41,25 @@ pub spec fn Manifest.is_exact_with(self, unwritten: [Reading], store: Store) -> 
 pub spec fn Manifest.has_few_exceptions(self, store: Store) -> Bool {
   5 * @exceptions.contents(store).size <= @readings.contents(store).size
 }
+
+// No two stored readings share an id, and none has an id that's yet to be given out.
+pub spec fn Manifest.has_unique_ids(self, store: Store) -> Bool {
+  stored = @readings.contents(store)
+  every reading in stored {
+    reading.id <= @ids_used() and stored.count_of(reading) == 1 and every other in stored {
+      if other.id == reading.id { other == reading }
+    }
+  }
+}
+
+// Every id that was used stays used, and any reading with such an id was already stored.
+pub spec fn Manifest.reuses_no_id(self, earlier: Manifest, store: Store) -> Bool {
+  @ids_used() >= earlier.ids_used() and every reading in @readings.contents(store) {
+    reading.id > earlier.ids_used() or earlier.readings.contents(store).has(reading)
+  }
+}
+
+pub spec fn Manifest.ids_used(self) -> Int { @readings.rows() + @removed_rows }
 
 pub spec fn Manifest.has_sound_trees(self, store: Store) -> Bool {
   @readings.order == :speed

@@ -31,11 +31,34 @@ pub fn add(edit database: Database, edit free: FreePages, batch: [NewReading]) {
     }
   }
 
+  // Each reading uses up an id of its own.
+  claim every store: Store {
+    if succeeds and store.matches_disk() and before.is_exact(store) {
+      database.manifest.ids_used() == before.ids_used() + batch.size
+    }
+  }
+
+  claim every store: Store {
+    if succeeds and store.matches_disk() and before.keeps_rules(store) {
+      database.manifest.has_unique_ids(store)
+    }
+  }
+
   readings = numbered(batch, database.manifest.last_id())
   if readings.is_empty() { return }
 
+  spec added = readings
   exceptions = database.manifest.mapping.admit(readings)
   database.manifest.readings.update(database.pager, edit free, readings)
+  prove every store: Store {
+    if store.matches_disk() and before.is_exact(store) {
+      is_permutation(
+        database.manifest.readings.contents(store),
+        before.readings.contents(store) + added,
+      )
+    }
+  }
+
   upkeep.settle(edit database, edit free, exceptions)
 }
 
@@ -49,7 +72,7 @@ pub spec fn adds_batch(
   earlier = before.readings.contents(store)
   every reading: Reading {
     after.readings.contents(store).count_of(reading)
-      == earlier.count_of(reading) + Int(is_from(batch, before.last_id(), reading))
+      == earlier.count_of(reading) + Int(is_from(batch, before.ids_used(), reading))
   }
 }
 

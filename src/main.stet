@@ -26,6 +26,15 @@ claim before database.save_manifest(_, saved) {
   }
 }
 
+// An id that any reading has had is never given to another, even once that reading is removed.
+claim before database.Database.commit(changed, _) {
+  last database.load_manifest returned loaded and every store: Store {
+    if store.matches_disk() and loaded.is_exact(store) {
+      changed.manifest.reuses_no_id(loaded, store)
+    }
+  }
+}
+
 // No page of the trees that were last committed is cut off, or ever counts as free.
 claim never uses pager.FreePages.all_but except [pager.Pager.reclaim_all_but]
 

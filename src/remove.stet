@@ -32,7 +32,12 @@ pub fn matches(edit database: Database, edit free: FreePages, query: Query) -> I
   }
 
   // No id becomes free again.
-  claim if succeeds { database.manifest.last_id() == before.last_id() }
+  claim if succeeds { database.manifest.ids_used() == before.ids_used() }
+  claim every store: Store {
+    if succeeds and store.matches_disk() and before.keeps_rules(store) {
+      database.manifest.has_unique_ids(store)
+    }
+  }
 
   edit manifest = database.manifest
   rows_before = manifest.readings.rows()

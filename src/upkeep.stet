@@ -17,6 +17,7 @@ pub fn settle(edit database: Database, edit free: FreePages, take exceptions: Li
   spec before = old database.manifest
   spec unwritten = old exceptions
   claim database.manifest.readings == before.readings
+  claim database.manifest.removed_rows == before.removed_rows
   claim every store: Store {
     if succeeds and store.matches_disk() and before.is_exact_with(unwritten, store) {
       database.manifest.is_exact(store) and database.manifest.has_few_exceptions(store)
