@@ -445,6 +445,22 @@ test "check finds damage in any page, and a search reports it or is exact" with 
   })
 }
 
+test "a removal that meets damage in any page removes nothing" with scenarios {
+  with_farm(() => {
+    intact = read_file_bytes("db/gust.pages") else panic("the database has this file")
+    manifest = read_file_bytes("db/gust.manifest")
+    for page in 0..intact.size / 256 {
+      var contents = copy intact
+      Damage.flipped_bit.apply(edit contents, page)
+      write_file("db/gust.pages", contents)
+      expect run_command("remove db --id 100..180")
+        == failure(4, "the database is damaged: page {page} fails its checksum")
+      expect read_file_bytes("db/gust.manifest") == manifest
+      expect read_file_bytes("db/gust.pages") is some(pages) and pages.starts_with(contents)
+    }
+  })
+}
+
 test "a file that's cut short is reported, and an insert leaves it alone" with scenarios {
   with_farm(() => {
     name = each("db/gust.pages", "db/gust.manifest")
@@ -631,6 +647,27 @@ test "a reader that overlaps two inserts sees one version, whole" with scenarios
   })
 }
 
+test "a search that overlaps a removal and an insert sees one version, whole" with scenarios {
+  with_database(() => {
+    before = run_command("search db")
+    last_operation = 20
+    operation = each(1..=last_operation)
+    (seen, changes) = sim.pause_at_file_operation(
+      operation,
+      1s,
+      () => run_command("search db"),
+      _ => [run_command("remove db --id 1..").stdout, run_command("insert db two.csv").stdout],
+    )
+
+    if changes is some(printed) {
+      expect operation < last_operation  // Or else later operations aren't tried.
+      expect printed == ["removed 2 readings, 0 left\n", "inserted 2 readings, 2 in all\n"]
+    }
+
+    expect seen.exit_code == 0 and (seen == before or seen == run_command("search db"))
+  })
+}
+
 // Makes `top`/db, which only has a database if the command needs one, and `top`/spare, which does.
 fn make_two_folders(top: Str, command: Str) {
   main_host().run_function(() => io.make_folders("./{top}/db"))
@@ -659,7 +696,7 @@ fn both_tables(top: Str) -> List<CommandResult> {
 
 test "a command whose folder is replaced acts wholly on the old one or the new" with scenarios {
   with_database(() => {
-    command = each("create", "insert", "search", "check", "bands")
+    command = each("create", "insert", "remove --id 1", "search", "check", "bands")
     for top in ["before", "during", "after"] { make_two_folders(top, command) }
 
     replace_folder("before")

@@ -1,6 +1,6 @@
 #!/bin/sh
-# Kills real inserts at different moments. Each batch has to be stored whole or not at all, with
-# every reading still covered.
+# Kills real inserts and removals at different moments. Each has to be stored whole or not at all,
+# with every reading still covered.
 set -eu
 
 batch=50000
@@ -27,3 +27,21 @@ done
 
 "$PROGRAM" insert db batch.csv
 "$PROGRAM" check db
+
+turbine=10
+"$PROGRAM" search db > before 2> report
+for delay in 0.01 0.02 0.04 0.06 0.08 0.1 0.15 0.2 0.3 0.5; do
+  turbine=$((turbine + 1))
+  grep -v ",T$turbine," before > after
+  code=0
+  timeout -s KILL "$delay" "$PROGRAM" remove db --turbine "T$turbine" || code=$?
+
+  "$PROGRAM" check db > summary
+  "$PROGRAM" search db --plan mapping > found 2> report
+  case "$code" in
+    0) cmp found after ;;
+    137) cmp -s found after || cmp found before ;;
+    *) echo "a removal ended with $code"; exit 1 ;;
+  esac
+  mv found before
+done
