@@ -48,7 +48,8 @@ None.
 - A band is split only if that saves a fifth of its reading. One cut has to do so, unless the band
   reads over a fifth of the table, when several may. A band stays as it is until it's next learned.
 - If exceptions pass a fifth of the table, it's all learned again. If they're still over a sixth,
-  one band covers everything, and searches gain nothing until the table has grown by a quarter.
+  one band covers everything, and searches gain nothing until the table has grown by a quarter, or
+  about a fiftieth of its readings have been removed.
 - Searches can run together. An insert or a removal waits for those that are running, and later ones
   wait for it. There's no other order, so a command can be overtaken while several changes are waiting.
 - A command stays with the folder that it opened, even if that's renamed and another takes its name.

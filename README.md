@@ -5,7 +5,8 @@ search by power. It learns which speed ranges hold each band of power, and keeps
 don't fit, such as those of stopped turbines, on a separate exception list.
 
 For a million sample readings, the mapping takes under 3 KB, and the exceptions 3% of the table.
-With three or four turbine models, expect about 4 KB and 10%.
+With three or four turbine models, expect about 4 KB and 10%. Removing old readings every day makes
+the bands finer, and for the sample that levels off at about 7 KB and 7%.
 
 It doesn't find the best bands for every fleet. With models of 3.6, 8 and 15 MW, a search 100 kW
 wide within 2000..3000 or 4500..7200 reads under a quarter of the table. A search near a model's
@@ -23,44 +24,80 @@ The search reports:
     plan: mapping (estimated 569 pages by mapping, 5,354 pages by scan)
     speeds: 7.760..8.990
     matches: 48,061 (294 from the exception list)
-    read: 104,077 rows in 569 pages
-    wasted: 56,016 rows, and 39 pages with no match
+    read: 104,083 rows in 569 pages
+    wasted: 56,022 rows, and 39 pages with no match
 
 Without `--count`, it prints the matches as CSV, and the report on standard error.
 
     ./gust search farm --power ..0 --speed 6..20 > stopped.csv   # idle in a good wind
+    ./gust search farm --turbine T07 --since 2026-06-01          # one turbine, from June on
     ./gust search farm --power 2000..2500 --count --plan scan    # overrule the planner
     ./gust bands farm                                            # print the mapping
     ./gust check farm                                            # verify every page and reading
+
+A reading has to satisfy all the options that are given. Only the first two save any reading.
+
+| Option | Picks |
+|-|-|
+| `--power RANGE` | A range in kW, such as `2000..2500`, `7000..`, `..0` or `0`, with both ends included |
+| `--speed RANGE` | A range in m/s |
+| `--id RANGE` | A range of whole numbers |
+| `--turbine NAME` | Exactly that name. Repeat it to allow several |
+| `--since TIME` | That instant and later. TIME is RFC 3339, or a date, which means midnight UTC |
+| `--before TIME` | Anything earlier than that instant |
 
 `insert` takes CSV from a file or standard input. It needs a header with the columns `turbine`,
 `time` (RFC 3339), `speed` (m/s) and `power` (kW). The last line has to end in a newline (LF or
 CRLF), or the whole batch is refused, as it may have been cut short. A file that's cut exactly at
 the end of a line can't be told from a whole one.
 
+`remove` takes the same six options, and removes the readings that `search` would print. It's refused
+if it has no option, a range that's only `..`, or any option but `--turbine` twice. `--id 1..` empties
+the table. To correct a day, search for it, remove it, and insert it again:
+
+    ./gust search farm --since 2026-03-01 --before 2026-03-02 > day.csv
+    # Correct day.csv, and keep it until the insert has succeeded.
+    ./gust remove farm --since 2026-03-01 --before 2026-03-02
+    ./gust insert farm day.csv
+
+The last two print:
+
+    removed 5,760 readings, 994,240 left
+    inserted 5,760 readings, 1,000,000 in all
+
+The day's readings get new ids, since an id is never used again. Each command takes its own turn, so
+don't let anything else insert readings for that day between the search and the removal.
+
 | Exit code | Meaning |
 |-|-|
 | 1 | The input or the folder was refused |
 | 2 | The command line is wrong |
-| 3 | A file or the output couldn't be read or written, and an insert stored nothing |
+| 3 | A file or the output couldn't be read or written, and nothing was inserted or removed |
 | 4 | The database is damaged, or one of its files is missing |
-| 5 | The disk failed during the commit, so the batch may be stored. `check` prints the count |
+| 5 | The disk failed during the commit, so the change may have been made. `check` prints the count |
 
-A copy that's made during an insert may be damaged, so take the lock to back up a database, as in
-`flock -s farm cp -r farm backup`. Don't use hard links, since inserts write inside the page file.
+A copy that's made during a change may be damaged, so take the lock to back up a database, as in
+`flock -s farm cp -r farm backup`. Don't use hard links, since changes write inside the page file.
+
+A database from before there was a `remove` still opens. Once this build has changed it, older builds
+can't read it, and call it damaged.
 
 ## How it works
 - **Storage** (`pager`, `tree`, `database`). The table and the exception list are copy-on-write B+
-  trees in one file. A small manifest holds their roots and the mapping, and an insert commits all
-  three by replacing it.
+  trees in one file. A small manifest holds their roots and the mapping, and an insert or a
+  removal commits all three by replacing it.
 - **Searching** (`mapping`, `query`, `search`). A power range becomes its bands' speed ranges, plus a
   slice of the exception list. The planner counts each plan's pages from the trees' branches.
-- **Learning** (`insert`, `learn`, `fit`, `layout`). Once inserts have made a band a quarter dearer
-  to search, its ranges are fitted again, and it's split if that saves a fifth of the reading. For
-  a band that reads over a fifth of the table, the saving may take several cuts.
+- **Removing** (`remove`, `tree_removal`). A removal scans the table, or the part within `--speed`.
+  It packs what's left of the leaves that had matches into new ones, and writes new branches.
+- **Learning** (`upkeep`, `learn`, `fit`, `layout`). Once a band is a quarter dearer to search than
+  when it was learned, or has lost enough readings to account for a quarter of that cost, its ranges
+  are fitted again. It's split if that saves a fifth of the reading. For a band that reads over a
+  fifth of the table, the saving may take several cuts.
 
 Ten million readings load in about 10 seconds, and one more then takes about 20 ms. A batch is held
 in memory, at about 180 bytes a reading, and so are a sample and the matches that a search prints.
+Removing a day from ten million takes about a second, and removing half of them up to about 6.
 
 ## What's proved
 The rules about stored readings are proved of the code that reads and writes the pages, whatever
@@ -71,19 +108,25 @@ a tree holds.
 
 - **Every reading is covered or listed.** Every power is in exactly one band, and the exception list
   has just the readings that their bands' ranges don't cover. That's true of a new database, and
-  every insert keeps it true, even if it splits bands or starts over.
+  every insert and removal keeps it true, even if it splits bands or starts over.
 - **The exception list stays small.** In the same way, it never has over a fifth of the table's rows.
 - **An insert loses nothing.** The table that it saves is the old one plus each reading of the parsed
   batch, once, with the next ids. It replaces the manifest once, after syncing the pages and before
   it reports success. If that save succeeds, so does the command, even if its output is lost.
-- **A batch with no final newline is never stored.** If the input's last byte isn't a newline,
-  nothing is committed. The message and the exit code are only tested.
+- **A removal takes just what a search finds.** The table that it saves is the old one without the
+  readings that satisfy its options. Every other is unchanged, with its id. It commits as an insert
+  does, and succeeds exactly when that save does. The numbers that it prints are only tested.
+- **No id is given to two readings.** No two stored readings share an id, and none is above the count
+  of ids used. That's true of a new database, and every command keeps it true. No command lowers that
+  count, and any reading that it adds has an id above it.
+- **A batch with no final newline is never stored.** If the input's last byte isn't a newline, the
+  insert commits nothing. The message and the exit code are only tested.
 - **A search is exact.** By either plan, the readings that it passes on to be printed are just the
-  stored ones in the ranges, once each. So no page that it skips has a match that it misses. The
-  number that `--count` prints is only tested.
+  stored ones that satisfy its options, once each. So no page that it skips has a match that it
+  misses. The number that `--count` prints is only tested.
 - **The planner is obeyed.** Without `--plan`, a search scans exactly when the mapping's estimate is
   more pages. Working out the estimates is only tested.
-- **Committed pages are left alone.** An insert starts with every page of both trees marked as taken.
+- **Committed pages are left alone.** A change starts with every page of both trees marked as taken.
   Those aren't cut off the file, and each write is to one page that isn't taken.
 - **A command keeps to one folder.** It opens the folder once, and reaches the database's files only
   through that.
@@ -94,24 +137,28 @@ commands succeed is only tested.
 ## What's checked as it runs
 - Each page and manifest has to pass its checksum before it's decoded. It's proved that this check
   is made, but a 32-bit checksum can miss damage, and a command only checks the pages that it reads.
-- New bands have to fit the place of the old ones, or the insert stops before it commits.
+- New bands have to fit the place of the old ones, or the change stops before it commits.
 - `check` verifies what the proof of a search starts from: that each link in a tree is true to its
   page, and that the exception list is exact. It's proved to say "ok" only after its audit has
   passed. What the audit finds is only tested.
 
 ## What's only tested
-- That an insert is whole or absent after a kill, a power cut or a disk error. These are simulated at
-  each file operation, and real inserts are killed too.
-- That commands can run at the same time: two at once, and a search or a check beside two inserts.
-  Also that searches which keep overlapping don't hold off an insert, and that a command whose
-  folder is replaced acts wholly on the old one or the new.
+- That an insert or a removal is whole or absent after a kill, a power cut or a disk error. These are
+  simulated at each file operation, and real ones are killed too.
+- That commands can run at the same time: two at once, a search or a check beside two inserts, and a
+  search beside a removal and an insert. Also that searches which keep overlapping don't hold off a
+  change, and that a command whose folder is replaced acts wholly on the old one or the new.
 - That damage is reported, with no rows printed. It's tried in every page of a database whose trees
   both have branches, in every bit of a manifest, and by cutting files short or removing them.
 - That `create` recognizes a database that's already there. It's proved to save nothing if it does.
 - That the estimates equal the pages read, and that a report's rows, pages and wasted reads agree
-  with what the disk was asked for.
-- Reading options and CSV, and printing matches and their order. Inserts and searches are compared
-  with plain lists, and searches of a million readings with awk's.
+  with what the disk was asked for. Also that turbine, time and id don't change what's read.
+- Reading options and CSV, refusing a removal that may be a slip, and printing matches and their
+  order. Inserts, removals and searches are compared with plain lists, and with awk for a million
+  readings.
+- That each band's counts are true, and that a database from before removals opens and carries on.
+- That searches recover once bad data is removed, that a removal packs the table, and that the files
+  stop growing when each new day replaces the oldest.
 - That the trees stay in order, and how well the bands are chosen. Those affect speed and space, but
   not answers. Bands are tried on thirty small fleets of up to four models, and on three mixed
   fleets of a million readings, in one batch and in fifty.
