@@ -1,7 +1,10 @@
 # Notes
 
 ## Open questions
-None.
+- Should `insert --skip-bad` give up if it can't name the rows that it skips? For now it names them
+  after the commit, so that a refused insert names none and a slow reader doesn't hold the lock. So
+  if standard error can't be written, the batch is stored and only the receipt counts them. A kill
+  just after the commit can lose both the names and the receipt.
 
 ## Rules that must always hold
 1. Every stored reading is covered by its band's speed ranges, or else is on the exception list.
@@ -11,16 +14,25 @@ None.
 4. The planner scans when the mapping is estimated to read more pages, and only then.
 5. The exception list never grows into another full index: it's at most a fifth of the table.
 6. A damaged or missing file is reported, and never gives a wrong answer.
-7. No reading is ever stored from a batch whose last line has no newline.
+7. No reading is ever stored from a batch whose last line has no newline, even with `--skip-bad`.
 8. A removal takes exactly the readings that the same search would have returned, or none if it
    doesn't commit. Every other reading stays as it was, with its id.
 9. No id is ever given to two readings, even if the first has been removed.
+10. An insert with `--skip-bad` that succeeds stores exactly what a plain insert would, given the
+    same input without its bad rows.
+11. No row is lost silently: every bad row that an insert leaves out is counted and named.
 
 ## Other rules
 - Readings can be added and removed, but not changed.
 - A reading that's inserted twice is two rows, each with its own id.
-- One bad line refuses the whole batch. Extra columns are ignored, including `id`, and only they may
-  share a name.
+- Without `--skip-bad`, one bad row refuses the whole batch. Extra columns are ignored, including
+  `id`, and only they may share a name.
+- A blank line is passed over, and so is a row of empty cells that's as wide as the header. Neither is
+  a bad row, and neither saves a batch whose other rows are all bad.
+- With `--skip-bad`, broken quoting or a stray CR refuses the batch even if it's in a bad row, and is
+  reported ahead of any bad row.
+- A skipped row gets one line, however much is wrong with it. Skipped rows are named before the
+  receipt, and also if the commit is in doubt (exit code 5), but after no other failure.
 - A missing final newline is reported before anything else that's wrong with a batch. Empty input is
   refused for having no header.
 - An insert or a removal that has committed exits with 0. If its output is lost, it says so on
