@@ -25,8 +25,12 @@ pub fn parse_csv(text: Str) -> List<NewReading> {
   }
 }
 
-// Only the columns that are ignored may share a name. The reader that allows it is slower.
 fn parse_with_repeated_names(text: Str) -> List<NewReading> {
+  csv.decode_with<NewReading>(text, allow_repeated_names(text))
+}
+
+// Only the columns that are ignored may share a name. The reader that allows it is slower.
+fn allow_repeated_names(text: Str) -> csv.Options {
   var header = csv.reader(text, ',')
   _ = header.next()
   for name in csv.column_names<NewReading>() {
@@ -36,8 +40,66 @@ fn parse_with_repeated_names(text: Str) -> List<NewReading> {
   }
 
   header_rules = csv.HeaderRules { duplicate_names: :first }
-  csv.decode_with<NewReading>(text, csv.Options { header_rules, max_row_bytes: text.size })
+  csv.Options { header_rules, max_row_bytes: text.size }
 }
+
+pub data Batch { readings: List<NewReading> = [], skipped: List<BadRow> = [] }
+
+// `line` is where the row starts, counting from 1.
+pub data BadRow { line: Int, problem: Text }
+
+// Like `parse_csv`, but sets aside each row that has a bad cell or the wrong number of cells.
+pub fn parse_skipping_bad(text: Str) -> Batch {
+  var rows = csv.named_line_reader_with(allow_repeated_names(text))
+
+  // `rows` gives up on a row at its first extra cell, so it would miss broken quoting after that.
+  row_count = count_rows(text)
+
+  // Each line keeps its ending, which may be part of a quoted cell.
+  var batch = Batch {}
+  for line in text.split_inclusive('\n') {
+    match rows.add_line(line) {
+      :need_input => {}
+      :row => batch.add_row(rows)
+      :invalid(:wrong_cell_count) =>
+        batch.skip(rows.line, "{csv.ErrorKind.wrong_cell_count.message()}")
+      :invalid(kind) => panic("the text is valid CSV, but {kind.message()}")
+    }
+  }
+
+  if batch.readings.size + batch.skipped.size != row_count { panic("a row has gone missing") }
+
+  // With no good row, the header or the format may be wrong, and is refused as it usually is.
+  if batch.readings.is_empty() { _ = parse_csv(text) }
+  batch
+}
+
+// Counts the rows below the header that aren't blank, and fails at broken quoting or a stray CR.
+fn count_rows(text: Str) -> Int {
+  var rows = csv.reader(text, ','), count = 0
+  _ = rows.next()
+  width = rows.row.size
+  while rows.next() {
+    if rows.row.size != width or not is_blank(rows.row) { count += 1 }
+  }
+
+  count
+}
+
+// A spreadsheet saves a blank line as a row of empty cells, which `parse_csv` passes over.
+fn is_blank(cells: [Text]) -> Bool { cells.all(cell => cell.is_empty()) }
+
+fn Batch.add_row(edit self, rows: csv.LineReader) {
+  if is_blank(rows.row) { return }
+  reading = rows.decode<NewReading>() catch e {
+    @skip(rows.line, "{e.column}: {e.message}")
+    return
+  }
+
+  @readings.push(reading)
+}
+
+fn Batch.skip(edit self, line: Int, take problem: Text) { @skipped.push(BadRow { line, problem }) }
 
 pub fn write_csv<E>(readings: [Reading], add: fn([u8]) fails E) {
   var writer = csv.Writer.for_programs(',', line_ending: :lf)

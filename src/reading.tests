@@ -55,3 +55,164 @@ test "an extra column changes nothing, unless it's a second one of those that ar
     expect parse_csv(text) == plain
   }
 }
+
+const good = "A,2027-01-01T00:00:00Z,9,4000\n"
+const wrong_width = "a row has a different number of cells than the header"
+const exact_number = "must be a number with at most 3 decimal places"
+
+test "a bad row is set aside wherever it is, with what's wrong" {
+  (row, problem) = each(
+    ("A,2027-01-01T00:0", wrong_width),
+    ("A,2027-01-01T00:00:00Z,9,4000,", wrong_width),
+    (",,", wrong_width),
+    (" ", wrong_width),
+    (",2027-01-01T00:00:00Z,9,0", "turbine: must be 1 to 64 bytes long"),
+    ("A,\"no\non\",,", "time: must be a date and time, such as 2026-01-02T03:04:05Z"),
+    ("A,2027-01-01T00:00:00Z,,0", "speed: is empty, but {exact_number}"),
+    ("A,2027-01-01T00:00:00Z,9,0.0005", "power: {exact_number}"),
+  )
+  above = each(0..=2)
+  expect parse_skipping_bad("{header}{good.repeat(above)}{row}\n{good.repeat(2 - above)}")
+    == Batch {
+      readings: parse_csv(header + good + good),
+      skipped: [BadRow { line: 2 + above, problem }],
+    }
+}
+
+test "blank rows are neither bad nor good" {
+  blanks = "\n,,,\n\r\n\"\",\"\",,\n"
+  expect parse_skipping_bad(header + blanks) == Batch {}
+  expect parse_skipping_bad(header + blanks + good).skipped == []
+  expect parse_skipping_bad("{header}{blanks}A\n") fails csv.ParseError {
+    line: 6,
+    kind: :wrong_cell_count,
+  }
+}
+
+test "broken quoting or a stray CR isn't skipped, even in a row that's bad anyway" {
+  (cell, kind) = each(
+    ("a\"b", csv.ErrorKind.bare_quote),
+    ("\"a\"b", csv.ErrorKind.text_after_quote),
+    ("\"a", csv.ErrorKind.unclosed_quote),
+    ("a\rb", csv.ErrorKind.bare_cr),
+  )
+  text = "{header}{good}short\n{"x,".repeat(each(0..=6))}{cell}\n{good}"
+  _ = parse_skipping_bad(text) catch csv.ParseError(e) {
+    expect e == csv.ParseError { line: 4, kind }
+    return
+  }
+
+  panic("the batch wasn't refused")
+}
+
+test "a row can be of any length, whether it's good or bad" {
+  note = "x".repeat(1 << 21)
+  batch = parse_skipping_bad("note,{header}{note},{good}{note}\n,{good}")
+  expect batch.readings.size == 2 and batch.skipped == [BadRow { line: 3, problem: wrong_width }]
+}
+
+type Verdict = parsed(List<NewReading>) | refused(Text)
+
+fn plain_verdict(text: Str) -> Verdict {
+  :parsed(parse_csv(text) catch e { return :refused("{e}") })
+}
+
+// Each is a usual cell, then others that may or may not be valid.
+const turbines: List<Text> = [
+  "A",
+  "",
+  " ",
+  "\"A,\"\"1\"",
+  "\"A\r\n\n1\"",
+  "\u{feff}Ø",
+  "x".repeat(65),
+]
+
+const times: List<Text> = ["2027-01-01T00:00:00Z", "", "2016-12-31T23:59:60+01:00", "2026-02-30"]
+const numbers: List<Text> = ["9.5", "", " -12 ", "\"1\"", "1e3", "1.0000", "1.0005", "NaN", "1e30"]
+const notes: List<Text> = ["", "\"\"", "ok", "\"two\nlines\""]
+
+type Shape = usual | mixed | empty_cells | blank_line
+
+data DrawnRow { shape: Shape, picks: [u8; 8], width: u8?, has_cr: Bool }
+
+fn DrawnRow.written(self, headings: [Text]) -> Text {
+  width = if @width is some(drawn) { Int(drawn) % @picks.size } else { headings.size }
+  cells = List.filled_by(width, at => {
+    choices = match headings.get(at) else "note" {
+      "turbine" => turbines
+      "time" => times
+      "speed" | "power" => numbers
+      else => notes
+    }
+
+    match @shape {
+      :usual => choices[0]
+      :mixed => choices[Int(@picks[at]) % choices.size]
+      :empty_cells | :blank_line => ""
+    }
+  })
+
+  line = if @shape == :blank_line { "" } else { cells.join(",") }
+  line + if @has_cr { "\r\n" } else { "\n" }
+}
+
+// This is the ticket's definition: a row is bad if a plain insert would refuse it by itself.
+test "skipping gives what a plain insert would without the bad rows, and names those" (
+  rows: List<DrawnRow>,
+) {
+  names = each(
+    "turbine,time,speed,power",
+    "note,power,speed,note,time,turbine",
+    "turbine,time,speed,power,,",
+    "turbine,time,speed,note",
+    "turbine,time,speed,power,speed",
+  )
+  top = "{each("", "\u{feff}", "\n\r\n")}{names}\n"
+  headings = names.split(',').map(name => "{name}")
+
+  var text = copy top, cleaned = copy top, bad_lines = List<Int>()
+  for row in rows {
+    written = row.written(headings)
+    if plain_verdict(top + written) is :refused(_) {
+      bad_lines.push(text.count("\n") + 1)
+    } else {
+      cleaned.add(written)
+    }
+
+    text.add(written)
+  }
+
+  batch = parse_skipping_bad(text) catch e {
+    expect plain_verdict(text) == :refused("{e}")
+    expect plain_verdict(cleaned) is :refused(_) | :parsed([])
+    return
+  }
+
+  expect plain_verdict(cleaned) == :parsed(batch.readings)
+  expect batch.skipped.map(row => row.line) == bad_lines
+  expect not batch.readings.is_empty() or bad_lines.is_empty()
+}
+
+table Piece | written: Str {
+  whole_row | "A,2027-01-01T00:00:00Z,9,4000"
+  letter    | "x"
+  commas    | ",,,"
+  comma     | ","
+  quote     | "\""
+  lf        | "\n"
+  cr        | "\r"
+  mark      | "\u{feff}"
+}
+
+test "after a good row, only text that isn't CSV is refused" (pieces: List<Piece>) {
+  text = "{header}{good}{pieces.map(piece => piece.written).join("")}\n"
+  batch = parse_skipping_bad(text) catch _ {
+    expect csv.rows(text, ',') fails csv.ParseError { .. }
+    return
+  }
+
+  rows = csv.rows(text, ',')[1..].filter(cells => cells != ["", "", "", ""])
+  expect batch.readings.size + batch.skipped.size == rows.size
+  expect batch.skipped.is_empty() == (plain_verdict(text) == :parsed(batch.readings))
+}
