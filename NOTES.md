@@ -1,10 +1,10 @@
 # Notes
 
 ## Open questions
-- Should `insert --skip-bad` give up if it can't name the rows that it skips? For now it names them
-  after the commit, so that a refused insert names none and a slow reader doesn't hold the lock. So
-  if standard error can't be written, the batch is stored and only the receipt counts them. A kill
-  just after the commit can lose both the names and the receipt.
+- Should `insert --skip-bad` name its bad rows before it commits? For now it names them just after,
+  so that a refused insert names none and a slow reader doesn't hold the lock. The price is that a
+  batch can be stored with its bad rows unnamed, if the insert is killed before it prints its
+  receipt, or if neither standard error nor standard output can be written.
 
 ## Rules that must always hold
 1. Every stored reading is covered by its band's speed ranges, or else is on the exception list.
@@ -32,7 +32,8 @@
 - With `--skip-bad`, broken quoting or a stray CR refuses the batch even if it's in a bad row, and is
   reported ahead of any bad row.
 - A skipped row gets one line, however much is wrong with it. Skipped rows are named before the
-  receipt, and also if the commit is in doubt (exit code 5), but after no other failure.
+  receipt, and also if the commit is in doubt (exit code 5), but after no other failure. If a
+  successful insert can't write standard error, it names them on standard output, above the receipt.
 - A missing final newline is reported before anything else that's wrong with a batch. Empty input is
   refused for having no header.
 - An insert or a removal that has committed exits with 0. If its output is lost, it says so on

@@ -3,11 +3,12 @@ import cli
 import csv
 import io
 import system
+import unix { Stderr }
 import ./audit
 import ./database
 import ./insert
 import ./pager { Damaged, PageSize }
-import ./reading { Reading }
+import ./reading { BadRow, Batch, Reading }
 import ./remove
 import ./sample
 import ./search
@@ -79,7 +80,7 @@ claim never uses files except [
 type Command =
   | create(database: cli.File, CreateOptions)  // make an empty database in a folder
   // add readings from CSV, in a file or on standard input
-  | insert(database: cli.File, file: cli.FileOrDash?)
+  | insert(database: cli.File, file: cli.FileOrDash?, InsertOptions)
   // print matching readings as CSV, and a report on standard error
   | search(database: cli.File, Selection, SearchOptions)
   // remove the readings that a search with these options would print
@@ -96,6 +97,10 @@ data CreateOptions {
 
 CreateOptions is cli.Cli { page_size as "--page-size BYTES" }
 
+data InsertOptions {
+  skip_bad: Bool,  // leave out bad rows, and name them on standard error
+}
+
 data SearchOptions {
   plan: search.Method?,  // overrule the planner
   count: Bool,           // print just the report, on standard output
@@ -107,14 +112,14 @@ data SampleOptions {
   seed: Int = 1,  // the same seed gives the same readings
 }
 
-fn run_insert(folder: Path, file: Path?) {
+fn run_insert(folder: Path, file: Path?, options: InsertOptions) {
   // The saved table is the one that was loaded, plus the whole batch.
   claim before database.save_manifest(_, saved) {
     last read_batch returned batch
       and last database.load_manifest returned loaded
       and every store: Store {
         if store.matches_disk() and loaded.is_exact(store) {
-          insert.adds_batch(loaded, saved, batch, store)
+          insert.adds_batch(loaded, saved, batch.readings, store)
         }
       }
   }
@@ -128,29 +133,45 @@ fn run_insert(folder: Path, file: Path?) {
   claim never uses Console except [io.write_stdout]
 
   // The input is read before the lock is taken, so that a slow pipe doesn't hold up searches.
-  batch = read_batch(file)
+  batch = read_batch(file, options)
   total = database.change(folder, (edit opened, edit free) => {
-    insert.add(edit opened, edit free, batch)
+    insert.add(edit opened, edit free, batch.readings)
     opened.manifest.readings.rows()
-  })
+  }) catch database.CommitInDoubt(doubt) {
+    _ = name_skipped(batch.skipped)  // The rest may have been stored.
+    fail doubt
+  }
 
-  inserted = batch.size.with_noun("reading", "readings")
-  print_receipt("inserted {inserted}, {total.with_commas()} in all")
+  unnamed = name_skipped(batch.skipped)
+  inserted = batch.readings.size.with_noun("reading", "readings")
+  skipped = if options.skip_bad { ", {batch.skipped.size.with_commas()} skipped" } else { "" }
+  print_receipt("inserted {inserted}, {total.with_commas()} in all{skipped}", above: unnamed)
+}
+
+// Returns the lines if standard error didn't take them, so that they can go out with the receipt.
+fn name_skipped(rows: [BadRow]) -> Text {
+  lines = rows.map(row => "gust: skipped line {row.line}: {row.problem}\n").join("")
+  if rows.is_empty() or Stderr.write(lines) is :done { "" } else { lines }
 }
 
 // The change has been committed by now, so losing the output isn't a failure.
-fn print_receipt(receipt: Str) {
-  io.write_stdout("{receipt}\n") catch e {
-    io.print_error("gust: {receipt}, but couldn't say so on {e.unquoted()}")
+fn print_receipt(receipt: Str, above: Str = "") {
+  io.write_stdout("{above}{receipt}\n") catch e {
+    io.print_error("{above}gust: {receipt}, but couldn't say so on {e.unquoted()}")
   }
 }
 
-fn read_batch(file: Path?) -> List<reading.NewReading> {
+fn read_batch(file: Path?, options: InsertOptions) -> Batch {
   input = io.reader_or_stdin(file).read_all()
 
   // This comes first, since a cut can also leave part of a character or of a row.
   if input.last() is some(byte) and byte != '\n' { fail NoFinalNewline {} }
-  reading.parse_csv(input.into_text() else fail NotUtf8 {})
+  text = input.into_text() else fail NotUtf8 {}
+  if options.skip_bad {
+    reading.parse_skipping_bad(text)
+  } else {
+    Batch { readings: reading.parse_csv(text) }
+  }
 }
 
 type NoFinalNewline {}
@@ -264,7 +285,7 @@ fn run(command: Command) {
 
   match command {
     :create(folder, options) => database.create(folder.path(), options.page_size)
-    :insert(folder, file) => run_insert(folder.path(), file?.path())
+    :insert(folder, file, options) => run_insert(folder.path(), file?.path(), options)
     :search(folder, selected, options) => run_search(folder.path(), selected, options)
     :remove(folder, selected) => run_remove(folder.path(), selected)
     :bands(folder) =>

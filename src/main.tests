@@ -383,6 +383,108 @@ test "empty input is refused for having no header" with scenarios {
   })
 }
 
+const wrong_width = "a row has a different number of cells than the header"
+const exact_number = "must be a number with at most 3 decimal places"
+
+test "--skip-bad stores the good rows, and names and counts the others" with scenarios {
+  scenarios.run(main, autostart: false, () => {
+    day = """
+      turbine,time,speed,power
+      T01,2026-12-01T00:00:00Z,8.2,2178.4
+      T02,2026-12-01T00:00:00Z,,2350
+      T03,2026-12-01T00:0
+      T04,2026-12-01T00:00:00Z,9,0
+      T05,2026-12-01T00:00:00Z,9.1,3100.0005
+      T06,2026-12-01T00:00:00Z,9,3000,7
+      T07,2026-12-01T01:00:00+01:00,9.5,-12
+
+      """
+    write_file("day.csv", day)
+    expect run_command("create farm") == CommandResult {}
+    expect run_command("insert farm --skip-bad day.csv") == CommandResult {
+      stdout: "inserted 3 readings, 3 in all, 4 skipped\n",
+      stderr: """
+        gust: skipped line 3: speed: is empty, but {exact_number}
+        gust: skipped line 4: {wrong_width}
+        gust: skipped line 6: power: {exact_number}
+        gust: skipped line 7: {wrong_width}
+
+        """,
+    }
+
+    first = "{input_header}T01,2026-12-01T00:10:00Z,8.4,2350\n"
+    expect run_command("insert farm", input: "{first}T02,2026-12-01T00:10:00Z,8.3,NaN\n")
+      == failure(1, "power: {exact_number}, on line 3")
+
+    noted = """
+      note,power,speed,time,turbine,note
+      "two
+      lines",2350,8.4,2026-12-01T00:10:00Z,T01,
+
+      ,2200,8.3,2026-12-01T00:10:00Z,,
+      ,2200,8.3,2026-02-30T00:10:00Z,T02,
+
+      """
+    expect run_command("insert farm --skip-bad", input: noted.replace("\n", "\r\n"))
+      == CommandResult {
+        stdout: "inserted 1 reading, 4 in all, 2 skipped\n",
+        stderr: """
+          gust: skipped line 5: turbine: must be 1 to 64 bytes long
+          gust: skipped line 6: time: must be a date and time, such as 2026-01-02T03:04:05Z
+
+          """,
+      }
+
+    clean = "{input_header}T02,2026-12-01T00:20:00Z,11.1,5509.32\n"
+    expect run_command("insert farm --skip-bad", input: clean)
+      == CommandResult { stdout: "inserted 1 reading, 5 in all, 0 skipped\n" }
+    expect run_command("insert farm - --skip-bad", input: input_header)
+      == CommandResult { stdout: "inserted 0 readings, 5 in all, 0 skipped\n" }
+    expect run_command("search farm").stdout == """
+      id,turbine,time,speed,power
+      1,T01,2026-12-01T00:00:00Z,8.200,2178.400
+      2,T04,2026-12-01T00:00:00Z,9.000,0.000
+      3,T07,2026-12-01T00:00:00Z,9.500,-12.000
+      4,T01,2026-12-01T00:10:00Z,8.400,2350.000
+      5,T02,2026-12-01T00:20:00Z,11.100,5509.320
+
+      """
+  })
+}
+
+test "--skip-bad still refuses a batch that can't be trusted, and names no row" with scenarios {
+  with_database(() => {
+    before = both_files()
+    row = "T01,2026-12-01T00:20:00Z,8.2,2178.4\n"
+    open_quote = "\"T02,2026-12-01T00:20:00Z,8.3,2200\nT03,2026-12-01T00:20:00Z,8.4,2350\n"
+    new_format = "T01,01/12/2026 00:20,8.2,2178.4\nT02,01/12/2026 00:20,8.3,2200\n"
+    for (input, complaint) in [
+      (input_header + new_format, "line 2"),
+      (input_header + row + open_quote, "quote"),
+      ("{input_header}{row}T02\r,\n", "CR"),
+      ("{input_header}{row}T02,2026-12-01T00:2", cut_short),
+      ("turbine,time,speed\n", "power: there's no column"),
+      ("turbine,time,speed,power,power\n{row}", "same name"),
+      ("", "turbine: there's no column"),
+    ] {
+      refused = run_command("insert db --skip-bad", input: input)
+      expect refused == run_command("insert db", input: input)
+      expect refused.exit_code == 1 and refused.stderr.contains(complaint)
+    }
+
+    expect run_command("insert db --skip-bad", input: concat([input_header, row, [0xff, '\n']]))
+      == failure(1, "the input isn't UTF-8")
+    expect both_files() == before
+
+    mixed = input_header + row + new_format
+    expect run_command("insert other --skip-bad", input: mixed)
+      == failure(1, "that folder has no database")
+    remove_file("db/gust.manifest")
+    expect run_command("insert db --skip-bad", input: mixed)
+      == failure(4, "the database is damaged: the manifest is missing")
+  })
+}
+
 test "a database isn't made twice, or by accident" with scenarios {
   with_database(() => {
     expect run_command("create db") == failure(1, "that folder already has a database")
@@ -584,6 +686,48 @@ test "a failed insert says so if its batch may be stored" with scenarios {
     } else {
       expect outcome.exit_code == if is_stored { 0 } else { 3 }
     }
+  })
+}
+
+const torn_batch = "{input_header}A03,20\n{running}"
+const torn_notice = "gust: skipped line 2: {wrong_width}\n"
+
+test "whatever fails, no receipt is printed without naming the skipped rows" with scenarios {
+  with_database(() => {
+    write_file("torn.csv", torn_batch)
+    outcome = simulate(only: [:error], () => run_command("insert db --skip-bad torn.csv"))
+    is_stored = run_command("check db").stdout.starts_with("ok: 3 readings")
+    printed = outcome.stderr + outcome.stdout
+    if outcome.exit_code == 5 {
+      expect printed.contains(in_doubt_advice)
+    } else if is_stored {
+      // If both streams fail, the receipt is lost, with the names or without them.
+      receipt = "inserted 1 reading, 3 in all, 1 skipped"
+      is_whole = printed.starts_with(torn_notice) and printed.contains(receipt)
+      expect outcome.exit_code == 0 and (is_whole or printed == torn_notice or printed == "")
+    } else {
+      expect outcome.exit_code == 3 and not printed.contains("skipped")
+    }
+  })
+}
+
+test "skipped rows are named even if each stream fails once" with scenarios {
+  with_database(() => {
+    write_file("torn.csv", torn_batch)
+    faults =
+      "error(Stderr.write, 1, failed(other)), error(Stdout.write_unbuffered, 1, failed(other))"
+    outcome = simulate(replay: faults, () => run_command("insert db --skip-bad torn.csv"))
+    expect outcome.exit_code == 0
+    expect outcome.stderr.starts_with("{torn_notice}gust: inserted 1 reading, 3 in all, 1 skipped")
+  })
+}
+
+test "an insert that's in doubt names its skipped rows" with scenarios {
+  with_database(() => {
+    write_file("torn.csv", torn_batch)
+    in_the_manifest = "cut_short(file_write, 2)"
+    outcome = simulate(replay: in_the_manifest, () => run_command("insert db --skip-bad torn.csv"))
+    expect outcome.exit_code == 5 and outcome.stderr.starts_with(torn_notice)
   })
 }
 

@@ -31,6 +31,14 @@ END
 grep -q 'removed 2 readings, 4 left' complaint
 "$PROGRAM" check db | grep -q '^ok: 4 readings'
 
+# If skipped rows can't be named on standard error, they're named above the receipt.
+echo A03,2027 | cat in.csv - > torn.csv
+"$PROGRAM" insert --skip-bad db torn.csv > out 2> /dev/full
+diff - out <<END
+gust: skipped line 4: a row has a different number of cells than the header
+inserted 2 readings, 6 in all, 1 skipped
+END
+
 # Any other command whose output is lost reports a file error.
 for command in "search db" "search db --count" "bands db" "check db" "sample 1"; do
   code=0
