@@ -132,6 +132,11 @@ fn run_insert(folder: Path, file: Path?, options: InsertOptions) {
   claim if fails { database.Database.commit never returned _ }
   claim never uses Console except [io.write_stdout]
 
+  // All the skipped rows are named if the rest may have been stored, and otherwise none are.
+  claim name_skipped.calls.size == Int(succeeds or fails database.CommitInDoubt)
+  claim before name_skipped(named) { last read_batch returned batch and named == batch.skipped }
+  claim before print_receipt(_, above) { last name_skipped returned unnamed and above == unnamed }
+
   // The input is read before the lock is taken, so that a slow pipe doesn't hold up searches.
   batch = read_batch(file, options)
   total = database.change(folder, (edit opened, edit free) => {

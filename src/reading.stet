@@ -1,5 +1,6 @@
 // The table's rows, and their form as CSV.
 import csv
+import system { no_limit }
 import time
 import ./range { Measure }
 
@@ -50,6 +51,14 @@ pub data BadRow { line: Int, problem: Text }
 
 // Like `parse_csv`, but sets aside each row that has a bad cell or the wrong number of cells.
 pub fn parse_skipping_bad(text: Str) -> Batch {
+  // Broken quoting or a stray CR is never skipped, wherever it is.
+  claim if succeeds { is_csv(text) }
+
+  // No row that has anything in it vanishes.
+  claim if succeeds {
+    result.readings.size + result.skipped.size >= filled_rows(text)
+  }
+
   var rows = csv.named_line_reader_with(allow_repeated_names(text))
 
   // `rows` gives up on a row at its first extra cell, so it would miss broken quoting after that.
@@ -74,12 +83,25 @@ pub fn parse_skipping_bad(text: Str) -> Batch {
   batch
 }
 
+spec fn is_csv(text: Str) -> Bool { csv.is_table(csv.without_bom(text, true), ',', no_limit) }
+
+// The number of rows below the header that have a cell that isn't empty.
+spec fn filled_rows(text: Str) -> Int {
+  csv.filled_rows(csv.after_records(csv.without_bom(text, true), ',', false, 1), ',')
+}
+
 // Counts the rows below the header that aren't blank, and fails at broken quoting or a stray CR.
 fn count_rows(text: Str) -> Int {
+  claim if succeeds { is_csv(text) and result >= filled_rows(text) }
+
   var rows = csv.reader(text, ','), count = 0
   _ = rows.next()
   width = rows.row.size
   while rows.next() {
+    invariant rows.separator_byte() == ',' and not rows.is_exact() and rows.max_cells == no_limit
+    invariant is_csv(text) == csv.is_table(rows.remaining(), ',', no_limit)
+    invariant count + csv.filled_rows(rows.remaining(), ',') >= filled_rows(text)
+
     if rows.row.size != width or not is_blank(rows.row) { count += 1 }
   }
 
