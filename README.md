@@ -51,6 +51,20 @@ A reading has to satisfy all the options that are given. Only the first two save
 CRLF), or the whole batch is refused, as it may have been cut short. A file that's cut exactly at
 the end of a line can't be told from a whole one.
 
+One bad row refuses the whole batch, unless you pass `--skip-bad`. That leaves out each row that has
+too few or too many cells, or a turbine, time, speed or power that can't be stored, and stores the rest:
+
+    ./gust insert farm --skip-bad logged.csv
+
+It names each one on standard error, by the line where it starts, and counts them in the receipt:
+
+    gust: skipped line 1204: speed: is empty, but must be a number with at most 3 decimal places
+    gust: skipped line 7311: a row has a different number of cells than the header
+    inserted 11,518 readings, 23,038 in all, 2 skipped
+
+Nothing is rounded or filled in, and a skipped row uses no id. The batch is still refused if every row
+is bad, or for a bad header, broken quoting, a stray CR, input that isn't UTF-8 or no final newline.
+
 `remove` takes the same six options, and removes the readings that `search` would print. It's refused
 if it has no option, a range that's only `..`, or any option but `--turbine` twice. `--id 1..` empties
 the table. To correct a day, search for it, remove it, and insert it again:
@@ -121,6 +135,11 @@ a tree holds.
   count, and any reading that it adds has an id above it.
 - **A batch with no final newline is never stored.** If the input's last byte isn't a newline, the
   insert commits nothing. The message and the exit code are only tested.
+- **Broken quoting is never skipped.** `--skip-bad` only accepts a batch that's valid CSV throughout,
+  with no stray CR.
+- **Skipped rows are passed on to be named.** An insert tries to print its whole list of them, once
+  and before its receipt, just when it succeeds or its commit is in doubt. The lines themselves, and
+  the count in the receipt, are only tested.
 - **A search is exact.** By either plan, the readings that it passes on to be printed are just the
   stored ones that satisfy its options, once each. So no page that it skips has a match that it
   misses. The number that `--count` prints is only tested.
@@ -137,6 +156,8 @@ commands succeed is only tested.
 ## What's checked as it runs
 - Each page and manifest has to pass its checksum before it's decoded. It's proved that this check
   is made, but a 32-bit checksum can miss damage, and a command only checks the pages that it reads.
+- With `--skip-bad`, the good and bad rows have to add up to a separate count of the input's rows, or
+  the insert stops before it commits. It's proved that this count has every row that isn't empty.
 - New bands have to fit the place of the old ones, or the change stops before it commits.
 - `check` verifies what the proof of a search starts from: that each link in a tree is true to its
   page, and that the exception list is exact. It's proved to say "ok" only after its audit has
@@ -156,6 +177,9 @@ commands succeed is only tested.
 - Reading options and CSV, refusing a removal that may be a slip, and printing matches and their
   order. Inserts, removals and searches are compared with plain lists, and with awk for a million
   readings.
+- That `--skip-bad` stores what a plain insert would without the bad rows, and names just those, by
+  the right lines. It's compared with plain inserts on generated batches, and on a million rows. Also
+  that it refuses a bad header, or rows that are all bad, as a plain insert does.
 - That each band's counts are true, and that a database from before removals opens and carries on.
 - That searches recover once bad data is removed, that a removal packs the table, and that the files
   stop growing when each new day replaces the oldest.
