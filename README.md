@@ -137,9 +137,9 @@ a tree holds.
   insert commits nothing. The message and the exit code are only tested.
 - **Broken quoting is never skipped.** `--skip-bad` only accepts a batch that's valid CSV throughout,
   with no stray CR.
-- **Skipped rows are passed on to be named.** An insert tries to print its whole list of them, once
-  and before its receipt, just when it succeeds or its commit is in doubt. The lines themselves, and
-  the count in the receipt, are only tested.
+- **Skipped rows are passed on to be named.** An insert hands its whole list of them to the code that
+  prints them, once and before any receipt, just when it succeeds or its commit is in doubt. The
+  printing itself, and the count in the receipt, are only tested.
 - **A search is exact.** By either plan, the readings that it passes on to be printed are just the
   stored ones that satisfy its options, once each. So no page that it skips has a match that it
   misses. The number that `--count` prints is only tested.
