@@ -45,7 +45,8 @@ open question.
 4. **Running gust under the backup lock can hang the database.** Start
    `flock -s farm sh -c 'sleep 1; gust check farm'`, where the sleep stands for the copy, and start an
    insert during that second. The check and the insert wait for each other, and later searches wait too,
-   with no message, until one of the two is killed. README.md recommends the lock, and doesn't warn of this.
+   until one of the two is killed. After some seconds they say that they're waiting for a lock. README.md
+   recommends the lock, and doesn't warn of this.
 5. **README.md's backup command is only right the first time.** A second `flock -s farm cp -r farm backup`
    copies to `backup/farm`, as cp does. `backup` still holds the old readings, and `check` calls it ok.
 6. **Exponents are treated unevenly.** A cell of `1E-3` is stored, and `--power 1e3` is accepted. A cell
