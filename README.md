@@ -114,44 +114,48 @@ in memory, at about 180 bytes a reading, and so are a sample and the matches tha
 Removing a day from ten million takes about a second, and removing half of them up to about 6.
 
 ## What's proved
-The rules about stored readings are proved of the code that reads and writes the pages, whatever
-bands it learns. They take one thing as given: **a page or a manifest reads back as it was written,
-or else the read fails.** That's only tested. If pages are small enough to share a disk sector, it
-also relies on a power cut harming only the bytes being written. `src/tree_model.stet` defines what
-a tree holds.
+The rules below are proved of the code that reads and writes the pages, whatever bands it learns.
+`src/tree_model.stet` defines what a tree holds. They share these limits:
+
+- They assume that a page or a manifest reads back as it was written, or else the read fails, and
+  that the lock keeps other commands out during a change. Both are only tested. If pages are small
+  enough to share a disk sector, they also rely on a power cut harming only the bytes being written.
+- It's only tested that CSV becomes the right readings, that options are read correctly, and that
+  the right text, numbers and exit code come out.
+- They don't promise that a command finishes. That valid commands succeed is only tested.
+
+The rules are:
 
 - **Every reading is covered or listed.** Every power is in exactly one band, and the exception list
   has just the readings that their bands' ranges don't cover. That's true of a new database, and
   every insert and removal keeps it true, even if it splits bands or starts over.
-- **The exception list stays small.** In the same way, it never has over a fifth of the table's rows.
-- **An insert loses nothing.** The table that it saves is the old one plus each reading of the parsed
-  batch, once, with the next ids. It replaces the manifest once, after syncing the pages and before
-  it reports success. If that save succeeds, so does the command, even if its output is lost.
+- **The exception list stays small.** It never has over a fifth of the table's rows.
+- **An insert stores every reading that it accepts.** The table that it saves is the old one plus each
+  of those readings, once, with the next ids. Which rows it accepts or skips is only tested.
 - **A removal takes just what a search finds.** The table that it saves is the old one without the
-  readings that satisfy its options. Every other is unchanged, with its id. It commits as an insert
-  does, and succeeds exactly when that save does. The numbers that it prints are only tested.
+  readings that satisfy its options. Every other is unchanged, with its id.
+- **A change commits in one step.** An insert or a removal replaces the manifest once, after syncing
+  the pages and before printing its receipt. If that save succeeds, so does the command, even if its
+  output is lost.
 - **No id is given to two readings.** No two stored readings share an id, and none is above the count
   of ids used. That's true of a new database, and every command keeps it true. No command lowers that
   count, and any reading that it adds has an id above it.
 - **A batch with no final newline is never stored.** If the input's last byte isn't a newline, the
-  insert commits nothing. The message and the exit code are only tested.
-- **Broken quoting is never skipped.** `--skip-bad` only accepts a batch that's valid CSV throughout,
-  with no stray CR.
-- **Skipped rows are passed on to be named.** An insert hands its whole list of them to the code that
-  prints them, once and before any receipt, just when it succeeds or its commit is in doubt. The
-  printing itself, and the count in the receipt, are only tested.
+  insert commits nothing.
+- **Broken quoting is never skipped.** The parser for `--skip-bad` only accepts a batch that's valid
+  CSV throughout, with no stray CR.
+- **Skipped rows are passed on to be named.** If an insert succeeds, or its commit is in doubt, it
+  passes on its whole list of them to be printed, once and before any receipt. If it fails in any other
+  way, it names none. This comes after the commit, so a batch can be stored with its bad rows unnamed,
+  as when the insert is killed or can write to neither standard error nor standard output.
 - **A search is exact.** By either plan, the readings that it passes on to be printed are just the
-  stored ones that satisfy its options, once each. So no page that it skips has a match that it
-  misses. The number that `--count` prints is only tested.
+  stored ones that satisfy its options, once each. The number that `--count` gives is only tested.
 - **The planner is obeyed.** Without `--plan`, a search scans exactly when the mapping's estimate is
   more pages. Working out the estimates is only tested.
 - **Committed pages are left alone.** A change starts with every page of both trees marked as taken.
   Those aren't cut off the file, and each write is to one page that isn't taken.
 - **A command keeps to one folder.** It opens the folder once, and reaches the database's files only
   through that.
-
-These say nothing of a command that fails, panics or hangs before it saves or prints. That valid
-commands succeed is only tested.
 
 ## What's checked as it runs
 - Each page and manifest has to pass its checksum before it's decoded. It's proved that this check
