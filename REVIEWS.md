@@ -51,3 +51,75 @@ open question.
    copies to `backup/farm`, as cp does. `backup` still holds the old readings, and `check` calls it ok.
 6. **Exponents are treated unevenly.** A cell of `1E-3` is stored, and `--power 1e3` is accepted. A cell
    of `1e3` or `1.5E+03` is refused or skipped, as not "a number with at most 3 decimal places".
+
+## 2027-01-08, of 75bf7ef (a second look, where the review above didn't go)
+**Two bugs were found.** Both waste reads or space. No search gave a wrong answer, and no reading was lost.
+
+### Bugs
+1. **Searches don't recover when the bad data had powers of its own.** Here a logger writes -9999 for a
+   missing power, and those readings are then removed:
+
+       gust create farm
+       gust sample 100000 | gust insert farm
+       gust sample 1000000 --seed 2 | awk -F, -v OFS=, 'NR > 1 { $5 = -9999 } 1' | gust insert farm
+       gust remove farm --power -9999
+       gust search farm --power 7700..7800 --count
+
+   The table holds just what it did after the first insert, so searches should cost about what they did
+   then. NOTES.md says that "searches recover when bad data is gone", and README.md lists that as tested.
+   The ticket for `remove` asked for it too, and in its example allowed `2000..2500` a sixth of a scan.
+
+   | | Before the bad data | After its removal |
+   |-|-|-|
+   | Pages read for `7700..7800` | 21 | 135 |
+   | Pages read for `6500..6600` | 27 | 155 |
+   | Pages read for `2000..2500` | 66 | 164 |
+   | Pages in a scan | 523 | 580 |
+   | Bands | 51 | 13 |
+   | Exceptions | 2,788 | 12,386 |
+
+   After 30 more batches of 5,760 good readings, `7700..7800` still read over a fifth of the table. With
+   ten times the readings, it went from 151 pages to 1,502. Bad powers of 0, or in watts or MW, do much
+   the same. It takes a lot of bad data: with 500,000 bad readings that search read 125 pages, but with
+   200,000 it recovered, as it did with 1,500,000.
+2. **The exception list can be left in nearly empty pages.** Here a batch has its speeds in knots:
+
+       gust create farm
+       gust sample 200000 | gust insert farm
+       gust sample 1000000 --seed 2 |
+         awk -F, -v OFS=, 'NR > 1 { $4 = sprintf("%.2f", $4 * 1.94) } 1' | gust insert farm
+       gust remove farm --id 200001..
+       gust check farm
+
+   NOTES.md says that a removal merges the pages "that it leaves under half full". A page holds about 190
+   exceptions, so those that are left should take at most about 70. But the list went from 165,956
+   exceptions in 891 pages to `6,751 exceptions in 366 pages`, which are a tenth full.
+
+   Inserts can do it too. Insert `sample 400000 --seed 2` with every speed and power set to 0, and then
+   `sample 100000`, and there are `2,931 exceptions in 348 pages`. After `remove --id ..400000`, the list
+   has 351 pages and the table 540, though the list "never grows into another full index" (rule 5, whose
+   fifth holds only in rows). `--power 100..7000` then scans, as the mapping would read 672 pages. A new
+   database of the same readings has a list of 15 pages, and reads 362 for that search.
+
+### What else was tried
+- Ten kinds of bad data, in several amounts, inserted before, after or with good readings and then removed.
+  Searches were compared with those of a database that never had it.
+- An error or a signal at each file call of the built `create`, `insert`, `remove`, `search` and `check`,
+  in about 3,500 runs. Every change was whole or absent, and no insert or removal gave a false exit code.
+  The real syncs are in the right order for a power cut, but none was staged.
+- Renaming, deleting and replacing the folder under an insert that was waiting or running.
+- 30,000 generated CSV files against a separate parser, with and without `--skip-bad`, with quoted line
+  breaks in extra cells, NULs and byte-order marks. Also odd names and times through a search and back
+  into an insert, and mistyped removals.
+- Databases written by 46b730c, from before `remove`, and that build on ones that this one had changed.
+- A batch of 2.8 GB, and 52 million readings in a page file of 4.9 GB.
+- FIFOs, non-blocking pipes, input that's already partly read, and paths that aren't UTF-8.
+
+### For the owner to decide
+The six cases above are still open, and this is one more.
+
+7. **A search that's killed while it feeds an insert leaves part of a batch stored.** README.md warns that
+   input which is cut exactly at the end of a line looks whole. For gust's own output, that's the usual
+   cut. In `gust search a | gust insert b`, with three million readings, the search was killed 12 times
+   while it printed. Each time the insert stored what had arrived, such as 218,442 readings, and exited
+   with 0. Running the pipe again would store those twice. Should README.md say to copy through a file?
