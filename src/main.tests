@@ -485,6 +485,50 @@ test "--skip-bad still refuses a batch that can't be trusted, and names no row" 
   })
 }
 
+test "--skip-bad refuses a second header that differs, and skips one that doesn't" with scenarios {
+  scenarios.run(main, autostart: false, () => {
+    insert = "insert farm --skip-bad"
+    first = "{input_header}T1,2026-01-01T00:00:00Z,5,100\n"
+    other_header = "is a header that differs from the first"
+    expect run_command("create farm") == CommandResult {}
+
+    swapped = "{first}turbine,time,power,speed\nT2,2026-01-01T00:00:00Z,2000,8\n"
+    expect run_command(insert, input: swapped) == failure(1, "line 3 {other_header}")
+
+    repeated = "{first}\u{feff}Turbine, time,speed,POWER\r\nT2,2026-01-01T00:00:00Z,8,2000\r\n"
+    expect run_command(insert, input: repeated) == CommandResult {
+      stdout: "inserted 2 readings, 2 in all, 1 skipped\n",
+      stderr: "gust: skipped line 3: time: must be a date and time, such as 2026-01-02T03:04:05Z\n",
+    }
+
+    wider = """
+      turbine,time,speed,power
+      T1,2026-01-01T00:10:00Z,,110
+      T2,2026-01-01T00:10:00Z,8.1,2050
+      \u{feff}Power, Speed,time,turbine,note
+      2100,8.2,2026-01-01T00:10:00Z,T3,ok
+
+      """
+    expect run_command(insert, input: wider) == failure(1, "line 4 {other_header}")
+
+    // A good row is never a header.
+    named = """
+      turbine,time,speed,power,a,b,c,d
+      T3,2026-01-01T00:10:00Z,8.2,2100,power,speed,time,turbine
+
+      """
+    expect run_command(insert, input: named)
+      == CommandResult { stdout: "inserted 1 reading, 3 in all, 0 skipped\n" }
+    expect run_command("search farm").stdout == """
+      id,turbine,time,speed,power
+      1,T1,2026-01-01T00:00:00Z,5.000,100.000
+      2,T2,2026-01-01T00:00:00Z,8.000,2000.000
+      3,T3,2026-01-01T00:10:00Z,8.200,2100.000
+
+      """
+  })
+}
+
 test "a database isn't made twice, or by accident" with scenarios {
   with_database(() => {
     expect run_command("create db") == failure(1, "that folder already has a database")
