@@ -1,3 +1,4 @@
+import unicode
 import ./fixtures { as_csv }
 
 const header = "turbine,time,speed,power\n"
@@ -192,6 +193,78 @@ test "skipping gives what a plain insert would without the bad rows, and names t
   expect plain_verdict(cleaned) == :parsed(batch.readings)
   expect batch.skipped.map(row => row.line) == bad_lines
   expect not batch.readings.is_empty() or bad_lines.is_empty()
+}
+
+type Spelling = plain | capitals | spaced | marked | all_three
+
+fn Spelling.of(self, name: Str) -> Text {
+  spelled = match self {
+    :plain => "{name}"
+    :capitals => unicode.upper(name)
+    :spaced => "  {name}\t"
+    :marked => "\u{feff}{name}"
+    :all_three => "\u{feff} {unicode.upper(name)}\u{a0}"
+  }
+
+  if name.contains("\n") { "\"{spelled}\"" } else { spelled }
+}
+
+// A file's columns: where each of the four goes among those before it, and then two more might.
+data Columns { places: [u8; 4], extra_places: [u8?; 2] }
+
+fn Columns.names(self) -> List<Text> {
+  var names = List<Text>()
+  places = @places.map(place => some(place)) + @extra_places.map(place => place)
+  for at, name in ["turbine", "time", "speed", "power", "état", "two\nlines"] {
+    if places[at] is some(place) { names.insert(names.size - place % (names.size + 1), name) }
+  }
+
+  names
+}
+
+// The reading in `good`, for a file that has these columns.
+fn good_row(names: [Text]) -> Text {
+  cells = names.map(name => match name {
+    "turbine" => "A"
+    "time" => "2027-01-01T00:00:00Z"
+    "speed" => "9"
+    "power" => "4000"
+    else => "7"
+  })
+
+  cells.join(",") + "\n"
+}
+
+// With no columns of its own, it has the first file's.
+data LaterFile { columns: Columns?, spellings: [Spelling; 6], follows_bad_row: Bool }
+
+test "joined files give what each one meant, or are refused at the first header that differs" (
+  first: Columns,
+  later: List<LaterFile>,
+) {
+  var text = first.names().map(name => Spelling.plain.of(name)).join(",") + "\n"
+  text.add(good_row(first.names()))
+  var bad_lines = List<Int>(), differing_lines = List<Int>()
+  for file in later {
+    if file.follows_bad_row {
+      bad_lines.push(text.count("\n") + 1)
+      text.add("speed,power,time\n")
+    }
+
+    names = (file.columns else first).names()
+    bad_lines.push(text.count("\n") + 1)
+    if names != first.names() { differing_lines.push(text.count("\n") + 1) }
+    text.add(List.filled_by(names.size, at => file.spellings[at].of(names[at])).join(",") + "\n")
+    text.add(good_row(names))
+  }
+
+  batch = parse_skipping_bad(text) catch e {
+    expect differing_lines.first() is some(line) and "{e}".starts_with("line {line} ")
+    return
+  }
+
+  expect batch.readings == parse_csv(header + good.repeat(1 + later.size))
+  expect differing_lines == [] and batch.skipped.map(row => row.line) == bad_lines
 }
 
 table Piece | written: Str {
