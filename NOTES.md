@@ -21,6 +21,7 @@
 10. An insert with `--skip-bad` that succeeds stores exactly what a plain insert would, given the
     same input without its bad rows.
 11. No row is lost silently: every bad row that an insert leaves out is counted and named.
+12. No reading is stored from a batch that has a second, different header.
 
 ## Other rules
 - Readings can be added and removed, but not changed.
@@ -30,7 +31,7 @@
 - A blank line is passed over, and so is a row of empty cells that's as wide as the header. Neither is
   a bad row, and neither saves a batch whose other rows are all bad.
 - With `--skip-bad`, broken quoting or a stray CR refuses the batch even if it's in a bad row, and is
-  reported ahead of any bad row.
+  reported ahead of any bad row or second header. Of several headers that differ, the first is named.
 - A skipped row gets one line, however much is wrong with it. Skipped rows are named before the
   receipt, and also if the commit is in doubt (exit code 5), but after no other failure. If a
   successful insert can't write standard error, it names them on standard output, above the receipt.

@@ -65,6 +65,12 @@ It names each one on standard error, by the line where it starts, and counts the
 Nothing is rounded or filled in, and a skipped row uses no id. The batch is still refused if every row
 is bad, or for a bad header, broken quoting, a stray CR, input that isn't UTF-8 or no final newline.
 
+It's also refused for a second header that differs from the first, as when two files are joined. A
+bad row counts as a header if its cells include all four column names, ignoring case, surrounding
+spaces and a byte-order mark. One that repeats the first header, cell for cell, is skipped. A header
+with other names, such as `wind` for `speed`, isn't recognized: it's skipped like any bad row, and
+the rows below it are read by the first header's columns.
+
 `remove` takes the same six options, and removes the readings that `search` would print. It's refused
 if it has no option, a range that's only `..`, or any option but `--turbine` twice. `--id 1..` empties
 the table. To correct a day, search for it, remove it, and insert it again:
@@ -184,6 +190,7 @@ The rules are:
 - That `--skip-bad` stores what a plain insert would without the bad rows, and names just those, by
   the right lines. It's compared with plain inserts on generated batches, and on a million rows. Also
   that it refuses a bad header, or rows that are all bad, as a plain insert does.
+- That a second header refuses the batch just when it differs. It's tried on generated files, joined.
 - That each band's counts are true, and that a database from before removals opens and carries on.
 - That searches recover once bad data is removed, that a removal packs the table, and that the files
   stop growing when each new day replaces the oldest.

@@ -328,6 +328,7 @@ fn main() -> u8 {
       cli.Error(problem) => cli.report(problem)
       csv.ParseError(problem) => Failure.refused.report("{problem}")
       csv.RecordError(problem) => Failure.refused.report("{problem}")
+      reading.OtherHeader(problem) => Failure.refused.report("{problem}")
       NoFinalNewline(_) =>
         Failure.refused.report("the last line has no newline, so the input may have been cut short")
       NotUtf8(_) => Failure.refused.report("the input isn't UTF-8")

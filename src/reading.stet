@@ -2,6 +2,7 @@
 import csv
 import system { no_limit }
 import time
+import unicode
 import ./range { Measure }
 
 // The limit lets a reading fit in the smallest page.
@@ -49,6 +50,13 @@ pub data Batch { readings: List<NewReading> = [], skipped: List<BadRow> = [] }
 // `line` is where the row starts, counting from 1.
 pub data BadRow { line: Int, problem: Text }
 
+// The rows below it would be read by the wrong columns.
+pub data OtherHeader { line: Int }
+
+pub OtherHeader is Shown {
+  fn text(self) -> LogLine { "line {@line} is a header that differs from the first" }
+}
+
 // Like `parse_csv`, but sets aside each row that has a bad cell or the wrong number of cells.
 pub fn parse_skipping_bad(text: Str) -> Batch {
   // Broken quoting or a stray CR is never skipped, wherever it is.
@@ -70,8 +78,7 @@ pub fn parse_skipping_bad(text: Str) -> Batch {
     match rows.add_line(line) {
       :need_input => {}
       :row => batch.add_row(rows)
-      :invalid(:wrong_cell_count) =>
-        batch.skip(rows.line, "{csv.ErrorKind.wrong_cell_count.message()}")
+      :invalid(:wrong_cell_count) => batch.skip(rows, "{csv.ErrorKind.wrong_cell_count.message()}")
       :invalid(kind) => panic("the text is valid CSV, but {kind.message()}")
     }
   }
@@ -114,14 +121,31 @@ fn is_blank(cells: [Text]) -> Bool { cells.all(cell => cell.is_empty()) }
 fn Batch.add_row(edit self, rows: csv.LineReader) {
   if is_blank(rows.row) { return }
   reading = rows.decode<NewReading>() catch e {
-    @skip(rows.line, "{e.column}: {e.message}")
+    @skip(rows, "{e.column}: {e.message}")
     return
   }
 
   @readings.push(reading)
 }
 
-fn Batch.skip(edit self, line: Int, take problem: Text) { @skipped.push(BadRow { line, problem }) }
+fn Batch.skip(edit self, rows: csv.LineReader, take problem: Text) {
+  if is_other_header(rows) { fail OtherHeader { line: rows.line } }
+  @skipped.push(BadRow { line: rows.line, problem })
+}
+
+// Whether the current row names all four columns, and isn't just the first header again.
+fn is_other_header(rows: csv.LineReader) -> Bool {
+  // `rows.row` stops at the first extra cell.
+  var whole = csv.reader(rows.raw_lines().utf8() else panic("the text is UTF-8"), ',')
+  _ = whole.next()
+  headings = whole.row.map(heading_key)
+  csv.column_names<NewReading>().all(name => headings.has(name))
+    and headings != rows.names.map(heading_key)
+}
+
+fn heading_key(cell: Text) -> Text {
+  unicode.fold_full(unicode.trim_where(cell, char => char.is_space() or char == '\u{feff}'))
+}
 
 pub fn write_csv<E>(readings: [Reading], add: fn([u8]) fails E) {
   var writer = csv.Writer.for_programs(',', line_ending: :lf)
