@@ -755,14 +755,14 @@ test "whatever fails, no receipt is printed without naming the skipped rows" wit
   })
 }
 
-test "skipped rows are named even if each stream fails once" with scenarios {
+test "if neither stream takes the skipped rows, nothing is stored" with scenarios {
   with_database(() => {
     write_file("torn.csv", torn_batch)
+    before = both_files()
     faults =
       "error(Stderr.write, 1, failed(other)), error(Stdout.write_unbuffered, 1, failed(other))"
     outcome = simulate(replay: faults, () => run_command("insert db --skip-bad torn.csv"))
-    expect outcome.exit_code == 0
-    expect outcome.stderr.starts_with("{torn_notice}gust: inserted 1 reading, 3 in all, 1 skipped")
+    expect outcome.exit_code == 3 and outcome.stdout == "" and both_files() == before
   })
 }
 

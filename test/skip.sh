@@ -24,10 +24,22 @@ cut -d: -f1,2 named | cmp - expected
 cmp plain/gust.pages skipping/gust.pages
 cmp plain/gust.manifest skipping/gust.manifest
 
-# A reader that stalls doesn't hold up a search, and one that leaves doesn't fail the insert.
-{ "$PROGRAM" insert skipping --skip-bad < dirty.csv 2>&1 && echo ok > status; } | {
+# While a reader stalls, nothing is stored and no other command waits. Once it leaves, the rest of
+# the rows can't be named.
+echo turbine,time,speed,power > empty.csv
+{ "$PROGRAM" insert skipping --skip-bad < dirty.csv 2>&1 || echo $? > status; } | {
   read -r first
+  timeout 60 "$PROGRAM" insert skipping empty.csv > receipt
   timeout 60 "$PROGRAM" check skipping > summary
 }
-grep -q '^ok: 1,800,000 readings' summary
-[ "$(cat status)" = ok ]
+[ "$(cat receipt)" = "inserted 0 readings, 900,000 in all" ]
+grep -q '^ok: 900,000 readings' summary
+[ "$(cat status)" = 3 ]
+
+# Nor is anything stored if the insert is killed while it waits, or if both streams are full.
+head -n 200000 dirty.csv > part.csv
+timeout 2 "$PROGRAM" insert skipping --skip-bad part.csv 2>&1 | { sleep 4; cat > named; }
+code=0
+"$PROGRAM" insert skipping --skip-bad part.csv > /dev/full 2>&1 || code=$?
+[ "$code" = 3 ]
+"$PROGRAM" check skipping | cmp - summary
