@@ -55,6 +55,16 @@ claim before database.Database.commit(_, _) {
   }
 }
 
+// Nothing is committed until one stream has taken the lines for all of a batch's skipped rows. So
+// that holds wherever a command is killed.
+claim before database.Database.commit(_, _) {
+  every read_batch(_, _) returned batch {
+    batch.skipped.is_empty()
+      or (any Stderr.write(lines) returned :done { lines == notices(batch.skipped).bytes })
+      or (any io.write_stdout(lines) returned _ { lines == notices(batch.skipped).bytes })
+  }
+}
+
 // There's no other way to change a database.
 claim never uses database.save_manifest except [database.create, database.Database.commit]
 
@@ -155,8 +165,12 @@ fn run_insert(folder: Path, file: Path?, options: InsertOptions) {
 
 // Returns the lines if standard error didn't take them, so that they can go out with the receipt.
 fn name_skipped(rows: [BadRow]) -> Text {
-  lines = rows.map(row => "gust: skipped line {row.line}: {row.problem}\n").join("")
+  lines = notices(rows)
   if rows.is_empty() or Stderr.write(lines) is :done { "" } else { lines }
+}
+
+fn notices(rows: [BadRow]) -> Text {
+  rows.map(row => "gust: skipped line {row.line}: {row.problem}\n").join("")
 }
 
 // The change has been committed by now, so losing the output isn't a failure.

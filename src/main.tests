@@ -755,6 +755,15 @@ test "whatever fails, no receipt is printed without naming the skipped rows" wit
   })
 }
 
+test "even after a kill, a batch is only stored if its skipped rows were named" with scenarios {
+  with_database(() => {
+    write_file("torn.csv", torn_batch)
+    outcome = simulate(() => run_command("insert db --skip-bad torn.csv"))
+    is_named = outcome.stderr.starts_with(torn_notice) or outcome.stdout.starts_with(torn_notice)
+    expect is_named or run_command("check db").stdout.starts_with("ok: 2 readings")
+  })
+}
+
 test "if neither stream takes the skipped rows, nothing is stored" with scenarios {
   with_database(() => {
     write_file("torn.csv", torn_batch)
