@@ -1,10 +1,10 @@
 # Notes
 
 ## Open questions
-- Should `insert --skip-bad` name its bad rows before it commits? For now it names them just after,
-  so that a refused insert names none and a slow reader doesn't hold the lock. The price is that a
-  batch can be stored with its bad rows unnamed, if the insert is killed before it prints its
-  receipt, or if neither standard error nor standard output can be written.
+- Should a bad row with only some of the column names refuse the batch too? If a file that has no
+  final newline is joined to another, the second header starts inside a cell, as in
+  `...,5,100turbine,time,power,speed`. That row lacks one of the four names, so it's skipped, and the
+  rows below it are read by the first header's columns.
 
 ## Rules that must always hold
 1. Every stored reading is covered by its band's speed ranges, or else is on the exception list.
@@ -20,7 +20,8 @@
 9. No id is ever given to two readings, even if the first has been removed.
 10. An insert with `--skip-bad` that succeeds stores exactly what a plain insert would, given the
     same input without its bad rows.
-11. No row is lost silently: every bad row that an insert leaves out is counted and named.
+11. No row is lost silently: every bad row that an insert leaves out is counted and named. A batch
+    is never stored unless all of them have been named, even after a kill.
 12. No reading is stored from a batch that has a second, different header.
 
 ## Other rules
@@ -32,9 +33,8 @@
   a bad row, and neither saves a batch whose other rows are all bad.
 - With `--skip-bad`, broken quoting or a stray CR refuses the batch even if it's in a bad row, and is
   reported ahead of any bad row or second header. Of several headers that differ, the first is named.
-- A skipped row gets one line, however much is wrong with it. Skipped rows are named before the
-  receipt, and also if the commit is in doubt (exit code 5), but after no other failure. If a
-  successful insert can't write standard error, it names them on standard output, above the receipt.
+- A skipped row gets one line, however much is wrong with it. If standard error fails partway,
+  standard output gets all the lines. A row counts as named once a file or a pipe has taken its line.
 - A missing final newline is reported before anything else that's wrong with a batch. Empty input is
   refused for having no header.
 - An insert or a removal that has committed exits with 0. If its output is lost, it says so on

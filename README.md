@@ -62,6 +62,11 @@ It names each one on standard error, by the line where it starts, and counts the
     gust: skipped line 7311: a row has a different number of cells than the header
     inserted 11,518 readings, 23,038 in all, 2 skipped
 
+The rows are named before anything is stored, so only the receipt says that the insert succeeded. If
+standard error can't be written, they're named on standard output. If neither can, it exits with 3.
+A slow reader holds up that insert, but no other command. A batch that's refused for its contents has
+no rows named.
+
 Nothing is rounded or filled in, and a skipped row uses no id. The batch is still refused if every row
 is bad, or for a bad header, broken quoting, a stray CR, input that isn't UTF-8 or no final newline.
 
@@ -150,10 +155,10 @@ The rules are:
   insert commits nothing.
 - **Broken quoting is never skipped.** The parser for `--skip-bad` only accepts a batch that's valid
   CSV throughout, with no stray CR.
-- **Skipped rows are passed on to be named.** If an insert succeeds, or its commit is in doubt, it
-  passes on its whole list of them to be printed, once and before any receipt. If it fails in any other
-  way, it names none. This comes after the commit, so a batch can be stored with its bad rows unnamed,
-  as when the insert is killed or can write to neither standard error nor standard output.
+- **Skipped rows are named before their batch is stored.** Nothing is committed until standard error
+  or standard output has taken the whole text that names them. It's passed on to be printed at most
+  once, after the batch is accepted and before the database is opened. That the text has the right
+  line for each row is only tested.
 - **A search is exact.** By either plan, the readings that it passes on to be printed are just the
   stored ones that satisfy its options, once each. The number that `--count` gives is only tested.
 - **The planner is obeyed.** Without `--plan`, a search scans exactly when the mapping's estimate is

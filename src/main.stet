@@ -136,37 +136,38 @@ fn run_insert(folder: Path, file: Path?, options: InsertOptions) {
 
   // It's saved in one step, and before success is reported.
   claim database.save_manifest.calls.size <= 1
-  claim before io.write_stdout(_) { database.Database.commit returned _ }
+  claim before print_receipt(_) { database.Database.commit returned _ }
+  claim never uses io.write_stdout except [name_skipped, print_receipt]
 
   // Once it's saved, the command succeeds. Other ways of printing could change the exit code.
   claim if fails { database.Database.commit never returned _ }
   claim never uses Console except [io.write_stdout]
 
-  // All the skipped rows are named if the rest may have been stored, and otherwise none are.
-  claim name_skipped.calls.size == Int(succeeds or fails database.CommitInDoubt)
-  claim before name_skipped(named) { last read_batch returned batch and named == batch.skipped }
-  claim before print_receipt(_, above) { last name_skipped returned unnamed and above == unnamed }
+  // Only a batch that was accepted has rows named, and only once. No lock is held meanwhile.
+  claim name_skipped.calls.size <= 1
+  claim before name_skipped(named) {
+    last read_batch returned batch and named == batch.skipped and database.open_folder never called
+  }
 
-  // The input is read before the lock is taken, so that a slow pipe doesn't hold up searches.
+  // These come before the lock is taken, so that a slow pipe doesn't hold up other commands.
   batch = read_batch(file, options)
+  name_skipped(batch.skipped)
+
   total = database.change(folder, (edit opened, edit free) => {
     insert.add(edit opened, edit free, batch.readings)
     opened.manifest.readings.rows()
-  }) catch database.CommitInDoubt(doubt) {
-    _ = name_skipped(batch.skipped)  // The rest may have been stored.
-    fail doubt
-  }
+  })
 
-  unnamed = name_skipped(batch.skipped)
   inserted = batch.readings.size.with_noun("reading", "readings")
   skipped = if options.skip_bad { ", {batch.skipped.size.with_commas()} skipped" } else { "" }
-  print_receipt("inserted {inserted}, {total.with_commas()} in all{skipped}", above: unnamed)
+  print_receipt("inserted {inserted}, {total.with_commas()} in all{skipped}")
 }
 
-// Returns the lines if standard error didn't take them, so that they can go out with the receipt.
-fn name_skipped(rows: [BadRow]) -> Text {
+// Standard output stands in for standard error. This fails if neither takes the lines.
+fn name_skipped(rows: [BadRow]) {
+  if rows.is_empty() { return }
   lines = notices(rows)
-  if rows.is_empty() or Stderr.write(lines) is :done { "" } else { lines }
+  if Stderr.write(lines) is not :done { io.write_stdout(lines) }
 }
 
 fn notices(rows: [BadRow]) -> Text {
@@ -174,9 +175,9 @@ fn notices(rows: [BadRow]) -> Text {
 }
 
 // The change has been committed by now, so losing the output isn't a failure.
-fn print_receipt(receipt: Str, above: Str = "") {
-  io.write_stdout("{above}{receipt}\n") catch e {
-    io.print_error("{above}gust: {receipt}, but couldn't say so on {e.unquoted()}")
+fn print_receipt(receipt: Str) {
+  io.write_stdout("{receipt}\n") catch e {
+    io.print_error("gust: {receipt}, but couldn't say so on {e.unquoted()}")
   }
 }
 

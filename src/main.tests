@@ -475,13 +475,6 @@ test "--skip-bad still refuses a batch that can't be trusted, and names no row" 
     expect run_command("insert db --skip-bad", input: concat([input_header, row, [0xff, '\n']]))
       == failure(1, "the input isn't UTF-8")
     expect both_files() == before
-
-    mixed = input_header + row + new_format
-    expect run_command("insert other --skip-bad", input: mixed)
-      == failure(1, "that folder has no database")
-    remove_file("db/gust.manifest")
-    expect run_command("insert db --skip-bad", input: mixed)
-      == failure(4, "the database is damaged: the manifest is missing")
   })
 }
 
@@ -736,6 +729,22 @@ test "a failed insert says so if its batch may be stored" with scenarios {
 const torn_batch = "{input_header}A03,20\n{running}"
 const torn_notice = "gust: skipped line 2: {wrong_width}\n"
 
+fn names_torn_row(outcome: CommandResult) -> Bool {
+  outcome.stderr.starts_with(torn_notice) or outcome.stdout.starts_with(torn_notice)
+}
+
+test "a missing or damaged database is reported after the skipped rows" with scenarios {
+  with_database(() => {
+    remove_file("db/gust.manifest")
+    (folder, exit_code, complaint) = each(
+      ("other", 1, "that folder has no database"),
+      ("db", 4, "the database is damaged: the manifest is missing"),
+    )
+    expect run_command("insert {folder} --skip-bad", input: torn_batch)
+      == CommandResult { exit_code, stderr: "{torn_notice}gust: {complaint}\n" }
+  })
+}
+
 test "whatever fails, no receipt is printed without naming the skipped rows" with scenarios {
   with_database(() => {
     write_file("torn.csv", torn_batch)
@@ -745,12 +754,12 @@ test "whatever fails, no receipt is printed without naming the skipped rows" wit
     if outcome.exit_code == 5 {
       expect printed.contains(in_doubt_advice)
     } else if is_stored {
-      // If both streams fail, the receipt is lost, with the names or without them.
+      // If both streams fail after the names, the receipt is lost.
       receipt = "inserted 1 reading, 3 in all, 1 skipped"
-      is_whole = printed.starts_with(torn_notice) and printed.contains(receipt)
-      expect outcome.exit_code == 0 and (is_whole or printed == torn_notice or printed == "")
+      is_whole = names_torn_row(outcome) and printed.contains(receipt)
+      expect outcome.exit_code == 0 and (is_whole or printed == torn_notice)
     } else {
-      expect outcome.exit_code == 3 and not printed.contains("skipped")
+      expect outcome.exit_code == 3 and not printed.contains("inserted")
     }
   })
 }
@@ -759,8 +768,7 @@ test "even after a kill, a batch is only stored if its skipped rows were named" 
   with_database(() => {
     write_file("torn.csv", torn_batch)
     outcome = simulate(() => run_command("insert db --skip-bad torn.csv"))
-    is_named = outcome.stderr.starts_with(torn_notice) or outcome.stdout.starts_with(torn_notice)
-    expect is_named or run_command("check db").stdout.starts_with("ok: 2 readings")
+    expect names_torn_row(outcome) or run_command("check db").stdout.starts_with("ok: 2 readings")
   })
 }
 
@@ -770,7 +778,8 @@ test "if neither stream takes the skipped rows, nothing is stored" with scenario
     before = both_files()
     faults =
       "error(Stderr.write, 1, failed(other)), error(Stdout.write_unbuffered, 1, failed(other))"
-    outcome = simulate(replay: faults, () => run_command("insert db --skip-bad torn.csv"))
+    outcome =
+      simulate(only: [:error], replay: faults, () => run_command("insert db --skip-bad torn.csv"))
     expect outcome.exit_code == 3 and outcome.stdout == "" and both_files() == before
   })
 }
