@@ -88,3 +88,23 @@ pub fn Curve.power_at(self, speed: Int, edit rng: random.Rng) -> Measure {
     :extreme => if speed < 128 { everything.low } else { everything.high }
   }
 }
+
+// What a logger can get wrong about one column.
+pub type Fault = nothing | zero | placeholder | doubled | times_1000 | over_1000
+
+fn Fault.apply(self, value: Measure) -> Measure {
+  match self {
+    :nothing => value
+    :zero => 0
+    :placeholder => -9999
+    :doubled => value + value
+    :times_1000 => Measure.units(value.units * 1000)
+    :over_1000 => Measure.units(value.units / 1000)
+  }
+}
+
+pub fn spoiled(readings: [Reading], speeds: Fault, powers: Fault) -> List<Reading> {
+  readings.map(row => {
+    Reading { ..row, speed: speeds.apply(row.speed), power: powers.apply(row.power) }
+  })
+}

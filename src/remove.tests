@@ -2,7 +2,9 @@ import random
 import system { FakeDisk }
 import time { Timestamp }
 import ./database { Manifest, change, create, view }
-import ./fixtures { Curve, audited, band_for, between, commit, reading_of, straight_line, whole }
+import ./fixtures {
+  Curve, Fault, audited, band_for, between, commit, reading_of, spoiled, straight_line, whole,
+}
 import ./range { IdRange }
 import ./sample
 import ./search
@@ -120,6 +122,31 @@ test "searches recover once bad data is gone, at once or bit by bit, even as goo
   }
 
   expect narrow_search().mapping_pages * 5 < narrow_search().scan_pages
+}
+
+// What searches 100 kW wide read, all along the sample's power curve.
+fn pages_for_narrow_searches() -> List<Int> {
+  view("db", opened => List.filled_by(15, at => {
+    search.estimate(opened, Query { powers: between(500 * at + 200, 500 * at + 300) }).mapping_pages
+  }))
+}
+
+test "whatever was wrong with the powers that are removed, every search recovers" {
+  run_as_written()
+  create("db", 256)
+  _ = commit(sample.readings(4000, 1))
+  before = pages_for_narrow_searches()
+
+  bad = spoiled(
+    sample.readings(each(4000, 16_000, 28_000), 2),
+    speeds: each(Fault.nothing, Fault.doubled),
+    powers: each(Fault.all),
+  )
+  _ = commit(bad)
+  count = bad.size / each(1, 4)
+  for gone in count..=bad.size by count { _ = commit_removal(with_ids(4001, 4000 + gone), count) }
+
+  for at, pages in pages_for_narrow_searches() { expect pages <= 2 * before[at] }
 }
 
 test "a band gives up the range of a crowd that's removed, and other bands are left alone" {
