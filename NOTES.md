@@ -58,7 +58,8 @@
   few branch pages that the planner looks at.
 - Inserts and removals split bands, and searches never write.
 - A band is learned again once the readings that it has lost could account for a quarter of its cost,
-  whether they went in one removal or in many. So searches recover when bad data is gone.
+  or the readings that the whole table has lost come to a quarter of those now stored, whether they
+  went in one removal or in many. So searches recover when bad data is gone, whatever its powers.
 - A band is split only if that saves a fifth of its reading. One cut has to do so, unless the band
   reads over a fifth of the table, when several may. A band stays as it is until it's next learned.
 - If exceptions pass a fifth of the table, it's all learned again. If they're still over a sixth,

@@ -104,8 +104,8 @@ don't let anything else insert readings for that day between the search and the 
 A copy that's made during a change may be damaged, so take the lock to back up a database, as in
 `flock -s farm cp -r farm backup`. Don't use hard links, since changes write inside the page file.
 
-A database from before there was a `remove` still opens. Once this build has changed it, older builds
-can't read it, and call it damaged.
+A database from any earlier build still opens. Once this build has changed it, older builds can't
+read it, and call it damaged.
 
 ## How it works
 - **Storage** (`pager`, `tree`, `database`). The table and the exception list are copy-on-write B+
@@ -117,8 +117,9 @@ can't read it, and call it damaged.
   It packs what's left of the leaves that had matches into new ones, and writes new branches.
 - **Learning** (`upkeep`, `learn`, `fit`, `layout`). Once a band is a quarter dearer to search than
   when it was learned, or has lost enough readings to account for a quarter of that cost, its ranges
-  are fitted again. It's split if that saves a fifth of the reading. For a band that reads over a
-  fifth of the table, the saving may take several cuts.
+  are fitted again. So they are once the whole table has lost a quarter as many readings as it now
+  has. The band is split if that saves a fifth of the reading. For one that reads over a fifth of
+  the table, the saving may take several cuts.
 
 Ten million readings load in about 10 seconds, and one more then takes about 20 ms. A batch is held
 in memory, at about 180 bytes a reading, and so are a sample and the matches that a search prints.

@@ -9,8 +9,9 @@ pub data Band {
   speeds: List<Range>,
   rows: Int = 0,  // This includes the exceptions.
   exceptions: Int = 0,
-  learned_cost: Int = 0,  // What it cost to search when it was learned.
-  lost_rows: Int = 0,     // How many have been removed since then.
+  learned_cost: Int = 0,    // What it cost to search when it was learned.
+  lost_rows: Int = 0,       // How many have been removed since then.
+  removed_before: Int = 0,  // How many had been removed from the whole table by then.
 }
 
 pub type Mapping { pub readonly bands: List<Band> }
@@ -105,11 +106,17 @@ pub fn Mapping.with_bands(self, powers: Range, bands: [Band]) -> Mapping {
   Mapping { bands: @bands[..first] + bands + @bands[last + 1..] }
 }
 
-pub fn Mapping.record_costs(edit self, powers: Range, cost_of: fn(Band) -> Int) {
+pub fn Mapping.record_learning(
+  edit self,
+  powers: Range,
+  removed_rows: Int,
+  cost_of: fn(Band) -> Int,
+) {
   claim every reading: Reading { @covers(reading) == (old self).covers(reading) }
 
   for at in @band_at(powers.low)..=@band_at(powers.high) {
     @bands[at].learned_cost = cost_of(@bands[at])
+    @bands[at].removed_before = removed_rows
   }
 }
 

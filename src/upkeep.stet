@@ -29,7 +29,7 @@ pub fn settle(edit database: Database, edit free: FreePages, take exceptions: Li
   // With too many exceptions, there's no point in writing them before starting over.
   if not has_too_many_exceptions(database.manifest, unwritten: exceptions.size) {
     database.manifest.exceptions.update(database.pager, edit free, exceptions)
-    for powers in stale_stretches(database.manifest.mapping.bands, layout) {
+    for powers in stale_stretches(database.manifest, layout) {
       invariant every store: Store {
         if store.matches_disk() and before.is_exact_with(unwritten, store) {
           database.manifest.is_exact(store)
@@ -74,10 +74,10 @@ fn layout_of(database: Database) -> Layout {
 }
 
 // Neighbors that are both stale are learned again as one, which is how bands get merged.
-fn stale_stretches(bands: [Band], layout: Layout) -> List<Range> {
+fn stale_stretches(manifest: Manifest, layout: Layout) -> List<Range> {
   var stretches = List<Range>()
-  for run in bands.chunks_by(band => is_stale(band, layout)) {
-    if is_stale(run[0], layout) {
+  for run in manifest.mapping.bands.chunks_by(band => is_stale(band, manifest, layout)) {
+    if is_stale(run[0], manifest, layout) {
       stretches.push(Range { low: run[0].powers.low, high: run[run.size - 1].powers.high })
     }
   }
@@ -86,13 +86,21 @@ fn stale_stretches(bands: [Band], layout: Layout) -> List<Range> {
 }
 
 // Waiting until a band costs a quarter more keeps learning in proportion to what's inserted.
-fn is_stale(band: Band, layout: Layout) -> Bool {
-  4 * layout.cost_of(band) > 5 * band.learned_cost or may_be_too_wide(band)
+fn is_stale(band: Band, manifest: Manifest, layout: Layout) -> Bool {
+  4 * layout.cost_of(band) > 5 * band.learned_cost
+    or may_be_too_wide(band)
+    or is_outdated(band, manifest)
 }
 
 // Removals don't make a band dearer, but they can leave it with ranges that it no longer needs.
 // Each row that it lost was worth covering for up to the price of an exception.
 fn may_be_too_wide(band: Band) -> Bool { 4 * band.lost_rows * exception_cost > band.learned_cost }
+
+// A band is shaped by the other bands' readings too, since its searches have to read past them.
+// Where they swamped its own, it was left coarse, or with no ranges at all.
+fn is_outdated(band: Band, manifest: Manifest) -> Bool {
+  4 * (manifest.removed_rows - band.removed_before) > manifest.readings.rows()
+}
 
 // A mapping with new bands for `powers`, and all the exceptions in that range.
 data Relearned { powers: Range, mapping: Mapping, exceptions: List<Reading> }
@@ -219,6 +227,10 @@ fn install(
 
   Relearned { powers, mapping, exceptions } = take relearned
   database.manifest.mapping = mapping
-  database.manifest.mapping.record_costs(powers, band => layout.cost_of(band))
+  database.manifest.mapping.record_learning(
+    powers,
+    database.manifest.removed_rows,
+    band => layout.cost_of(band),
+  )
   database.manifest.exceptions.update(database.pager, edit free, exceptions, removed: powers)
 }

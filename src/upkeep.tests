@@ -13,7 +13,7 @@ test "an insert brings the exceptions within the limit, even if no band is stale
   change("db", (edit opened, edit free) => {
     two_bands = readmit(opened, everything, Mapping().with_bands(everything, [listed, rest]))
     install(edit opened, edit free, two_bands, layout_of(opened))
-    opened.manifest.mapping.record_costs(everything, _ => 1_000_000)
+    opened.manifest.mapping.record_learning(everything, 0, _ => 1_000_000)
   })
 
   covered = reading_of(0, 1000, 1000)
