@@ -1,13 +1,15 @@
 // Helpers that several modules' tests share.
+import bytes
 import random
 import time
 import ./audit
-import ./database { Manifest, change, create, view }
+import ./database { Database, Manifest, change, create, view }
 import ./insert
 import ./mapping { Band }
 import ./range { Measure, Range, everything }
 import ./reading { NewReading, Reading }
 import ./sample
+import ./tree { Node }
 
 pub fn reading_of(id: Int, speed: Measure, power: Measure) -> Reading {
   Reading { id, turbine: "A01", time: time.Timestamp.of(Moment.epoch()), speed, power }
@@ -60,8 +62,17 @@ pub fn audited() -> Manifest {
   view("db", opened => {
     audit.check(opened)
     expect opened.manifest.exceptions.rows() * 5 <= opened.manifest.readings.rows()
+    expect 3 * listed_bytes(opened)
+      >= (opened.manifest.exceptions.pages() - 3) * opened.manifest.page_size
     copy opened.manifest
   })
+}
+
+// The room that the exceptions would take in one page that was large enough.
+fn listed_bytes(opened: Database) -> Int {
+  var listed = List<Reading>(), leaves = opened.manifest.exceptions.leaves([everything])
+  while leaves.next(opened.pager) is some(leaf) { listed.append(leaf) }
+  bytes.encode(Node.leaf(listed)).size
 }
 
 // Makes a database of 2,000 readings whose power equals their speed.

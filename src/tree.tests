@@ -105,6 +105,24 @@ test "pages stay half full, as readings are removed a few at a time" {
   }
 }
 
+test "readings that replace a range of keys are packed, however many pages it had" (
+  count: u8,
+  ends: (u8, u8),
+) {
+  pager = Pager(io.open_to_write("pages"), 512)
+  var tree = Tree { order: :speed }, free = FreePages.all_but([])
+  tree.update(pager, edit free, List.filled_by(2560, i => reading_of(i, whole(i / 10), 0)))
+
+  (low, high) = (Int(min(ends.0, ends.1)), Int(max(ends.0, ends.1)))
+  added = List.filled_by(count, i => reading_of(i, whole(low + i * (high - low) / count), 0))
+  tree.update(pager, edit free, added, removed: between(low, high))
+
+  var fresh = Tree { order: :speed }
+  fresh.update(pager, edit free, added)
+  leaves = tree.links(pager).count(link => link.is_leaf() and link.overlaps([between(low, high)]))
+  expect leaves <= 2 * fresh.pages() + 2
+}
+
 test "adding one reading only writes the path to its leaf" {
   pager = Pager(io.open_to_write("pages"), 1024)
   var tree = Tree { order: :speed }, free = FreePages.all_but([])

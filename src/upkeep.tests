@@ -1,6 +1,7 @@
 import system { FakeDisk }
 import ./database { change, create }
-import ./fixtures { commit, reading_of, straight_line, whole }
+import ./fixtures { Fault, between, commit, reading_of, spoiled, straight_line, whole }
+import ./sample
 
 with Fs, Disk, FileInfo, FileControl = FakeDisk.new()
 
@@ -32,4 +33,36 @@ test "bands that are learned from a sample still account for every reading" {
 
   after = commit([])
   expect after.mapping != before.mapping and after.mapping.bands.size > 30
+}
+
+// `commit` checks how full the list is.
+test "whatever was wrong with earlier readings, good ones leave the exception list packed" {
+  run_as_written()
+  create("db", 512)
+  _ = commit(spoiled(sample.readings(8000, 2), speeds: each(Fault.all), powers: each(Fault.all)))
+  for seed in 3..5 { _ = commit(sample.readings(1000, seed)) }
+}
+
+test "an exception list that's already sparse is packed by the next change" {
+  _ = straight_line()
+  _ = commit(
+    List.filled_by(40, at => reading_of(0, whole((50 * at + 1000) % 2000), whole(50 * at)))
+  )
+
+  // Push the exceptions apart with others, and take those out again.
+  change("db", (edit opened, edit free) => {
+    edit listed = opened.manifest.exceptions
+    expect listed.rows() == 40
+    for power in 1..2000 by 50 {
+      listed.update(opened.pager, edit free, List.filled(30, reading_of(0, 0, whole(power))))
+    }
+
+    for power in 1..2000 by 50 {
+      listed.update(opened.pager, edit free, [], removed: between(power, power))
+    }
+
+    expect listed.rows() == 40 and listed.pages() > 20
+  })
+
+  expect commit([reading_of(0, 7, 7)]).exceptions.pages() <= 3
 }
