@@ -12,7 +12,8 @@
 3. An insert or a removal is stored whole, along with its mapping, or not at all, even after a kill
    or a power cut. One that reported success is never lost.
 4. The planner scans when the mapping is estimated to read more pages, and only then.
-5. The exception list never grows into another full index: it's at most a fifth of the table.
+5. The exception list never grows into another full index: it's at most a fifth of the table's
+   rows, and every change leaves its pages at least about a third full.
 6. A damaged or missing file is reported, and never gives a wrong answer.
 7. No reading is ever stored from a batch whose last line has no newline, even with `--skip-bad`.
 8. A removal takes exactly the readings that the same search would have returned, or none if it
@@ -65,6 +66,8 @@
 - If exceptions pass a fifth of the table, it's all learned again. If they're still over a sixth,
   one band covers everything, and searches gain nothing until the table has grown by a quarter, or
   about a fiftieth of its readings have been removed.
+- A change that would leave the exception list under two fifths full, not counting one page, writes
+  it all again in full pages. An insert of no readings isn't a change.
 - Searches can run together. An insert or a removal waits for those that are running, and later ones
   wait for it. There's no other order, so a command can be overtaken while several changes are waiting.
 - A command stays with the folder that it opened, even if that's renamed and another takes its name.

@@ -119,7 +119,8 @@ read it, and call it damaged.
   when it was learned, or has lost enough readings to account for a quarter of that cost, its ranges
   are fitted again. So they are once the whole table has lost a quarter as many readings as it now
   has. The band is split if that saves a fifth of the reading. For one that reads over a fifth of
-  the table, the saving may take several cuts.
+  the table, the saving may take several cuts. An exception list that's left under two fifths full is
+  written again in full pages.
 
 Ten million readings load in about 10 seconds, and one more then takes about 20 ms. A batch is held
 in memory, at about 180 bytes a reading, and so are a sample and the matches that a search prints.
@@ -141,7 +142,8 @@ The rules are:
 - **Every reading is covered or listed.** Every power is in exactly one band, and the exception list
   has just the readings that their bands' ranges don't cover. That's true of a new database, and
   every insert and removal keeps it true, even if it splits bands or starts over.
-- **The exception list stays small.** It never has over a fifth of the table's rows.
+- **The exception list has few rows.** It never has over a fifth of the table's. How many pages they
+  take is only tested.
 - **An insert stores every reading that it accepts.** The table that it saves is the old one plus each
   of those readings, once, with the next ids. Which rows it accepts or skips is only tested.
 - **A removal takes just what a search finds.** The table that it saves is the old one without the
@@ -200,6 +202,8 @@ The rules are:
 - That each band's counts are true, and that a database from before removals opens and carries on.
 - That searches recover once bad data is removed, that a removal packs the table, and that the files
   stop growing when each new day replaces the oldest.
+- That every change leaves the exception list at least about a third full. For the sample, in default
+  pages, that's at most one page per 60 exceptions, plus three.
 - That the trees stay in order, and how well the bands are chosen. Those affect speed and space, but
   not answers. Bands are tried on thirty small fleets of up to four models, and on three mixed
   fleets of a million readings, in one batch and in fifty.

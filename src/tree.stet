@@ -5,7 +5,7 @@ part tree_removal, tree_model, tree_lemmas
 import bytes { Bytes }
 import ./pager { Address, Damaged, FreePages, Pager }
 import ./query { Query }
-import ./range { Measure, Range, any_has }
+import ./range { Measure, Range, any_has, everything }
 import ./reading { Reading }
 
 pub type Column = speed | power
@@ -178,8 +178,15 @@ pub fn Tree.update(
     }
   }
 
+  // This is a pass of its own, or a few readings would be spread over all the leaves that it frees.
+  if removed is not none and @root is some(root) {
+    removal = Update { pager, order: @order, removed }
+    left = removal.rewrite(edit free, root, [])
+    @root = removal.write_root(edit free, left)
+  }
+
   added.sort_by_int(reading => @order.key(reading).units)
-  update = Update { pager, order: @order, removed }
+  update = Update { pager, order: @order, removed: none }
   subtrees = if @root is some(root) {
     update.rewrite(edit free, root, added)
   } else {
@@ -187,6 +194,41 @@ pub fn Tree.update(
   }
 
   @root = update.write_root(edit free, subtrees)
+}
+
+// Whether the leaves' bytes fill under two fifths of the pages, leaving one page aside. A leaf that
+// splits is half full, so adding readings seldom makes a tree sparse.
+pub fn Tree.is_sparse(self, pager: Pager) -> Bool {
+  filled = @links(pager).sum(link => if link.is_leaf() { Int(link.address.size) } else { 0 })
+  5 * filled < 2 * (@pages() - 1) * pager.page_size
+}
+
+// Writes all the readings again, in full pages.
+pub fn Tree.repack(edit self, pager: Pager, edit free: FreePages) {
+  claim @order == old @order
+  claim every store: Store {
+    if succeeds and store.matches_disk() and (old self).is_sound(store) {
+      @is_sound(store) and is_permutation(@contents(store), (old self).contents(store))
+    }
+  }
+
+  var readings = List<Reading>(), leaves = @leaves([everything])
+  while leaves.next(pager) is some(leaf) {
+    invariant leaves.ranges == [everything]
+    invariant every store: Store {
+      if store.matches_disk() and @is_sound(store) {
+        leaves.is_sound(store) and every reading: Reading {
+          readings.count_of(reading) + leaves.copies_left(store, reading)
+            == @contents(store).count_of(reading)
+        }
+      }
+    }
+
+    readings.append(leaf)
+  }
+
+  @root = none
+  @update(pager, edit free, readings)
 }
 
 type Update { pager: read Pager, order: Column, removed: Range? }

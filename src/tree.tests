@@ -3,7 +3,7 @@ import random
 import system { FakeDisk }
 import time
 import ./fixtures { between, reading_of, whole }
-import ./range { IdRange, everything }
+import ./range { IdRange }
 
 with Fs, Disk, FileInfo, FileControl = FakeDisk.new()
 

@@ -11,8 +11,8 @@ import ./reading { Reading }
 import ./search
 import ./tree { Store }
 
-// Follows a change to the table. It lists the exceptions that the change added, and learns again
-// whatever has gone stale.
+// Follows a change to the table. It lists the exceptions that the change added, learns again
+// whatever has gone stale, and keeps the list's pages from being mostly empty.
 pub fn settle(edit database: Database, edit free: FreePages, take exceptions: List<Reading>) {
   spec before = old database.manifest
   spec unwritten = old exceptions
@@ -27,7 +27,8 @@ pub fn settle(edit database: Database, edit free: FreePages, take exceptions: Li
   layout = layout_of(database)
 
   // With too many exceptions, there's no point in writing them before starting over.
-  if not has_too_many_exceptions(database.manifest, unwritten: exceptions.size) {
+  can_list = not has_too_many_exceptions(database.manifest, unwritten: exceptions.size)
+  if can_list {
     database.manifest.exceptions.update(database.pager, edit free, exceptions)
     for powers in stale_stretches(database.manifest, layout) {
       invariant every store: Store {
@@ -38,11 +39,15 @@ pub fn settle(edit database: Database, edit free: FreePages, take exceptions: Li
 
       install(edit database, edit free, relearn(database, powers, layout), layout)
     }
-
-    if not has_too_many_exceptions(database.manifest) { return }
   }
 
-  install(edit database, edit free, start_over(database, layout), layout)
+  if not can_list or has_too_many_exceptions(database.manifest) {
+    install(edit database, edit free, start_over(database, layout), layout)
+  }
+
+  if database.manifest.exceptions.is_sparse(database.pager) {
+    database.manifest.exceptions.repack(database.pager, edit free)
+  }
 }
 
 fn has_too_many_exceptions(manifest: Manifest, unwritten: Int = 0) -> Bool {
