@@ -522,6 +522,46 @@ test "--skip-bad refuses a second header that differs, and skips one that doesn'
   })
 }
 
+test "a speed or a power may have an exponent" with scenarios {
+  scenarios.run(main, autostart: false, () => {
+    exact = """
+      turbine,time,speed,power
+      T1,2026-01-01T00:20:00Z,8.2e0,2.178400e+03
+      T2,2026-01-01T00:20:00Z,1E1,1e3
+      T3,2026-01-01T00:20:00Z,25e-1,-1.5E+01
+
+      """
+    expect run_command("create farm") == CommandResult {}
+    expect run_command("insert farm", input: exact)
+      == CommandResult { stdout: "inserted 3 readings, 3 in all\n" }
+
+    mixed = """
+      turbine,time,speed,power
+      T1,2026-01-01T00:30:00Z,1.23456e1,8000
+      T2,2026-01-01T00:30:00Z,7,1e16
+      T3,2026-01-01T00:30:00Z,7,1.2345e3
+
+      """
+    expect run_command("insert farm --skip-bad", input: mixed) == CommandResult {
+      stdout: "inserted 1 reading, 4 in all, 2 skipped\n",
+      stderr: """
+        gust: skipped line 2: speed: {exact_number}
+        gust: skipped line 3: power: {exact_number}
+
+        """,
+    }
+
+    expect run_command("search farm").stdout == """
+      id,turbine,time,speed,power
+      1,T1,2026-01-01T00:20:00Z,8.200,2178.400
+      2,T2,2026-01-01T00:20:00Z,10.000,1000.000
+      3,T3,2026-01-01T00:20:00Z,2.500,-15.000
+      4,T3,2026-01-01T00:30:00Z,7.000,1234.500
+
+      """
+  })
+}
+
 test "a database isn't made twice, or by accident" with scenarios {
   with_database(() => {
     expect run_command("create db") == failure(1, "that folder already has a database")
