@@ -1,5 +1,6 @@
 import unicode
 import ./fixtures { as_csv }
+import ./range { Range }
 
 const header = "turbine,time,speed,power\n"
 
@@ -25,6 +26,30 @@ test "a cell that can't be stored exactly is refused" {
     (",2027-01-01T00:00:00Z,1,0", "turbine"),
   )
   expect refused_cell(header + row) == (2, column)
+}
+
+type Exponent = Int where -20 <= it <= 20
+
+test "a cell gives the number that an option would, or both are refused" (
+  whole: u16?,
+  fraction: u16?,
+  exponent: Exponent?,
+) {
+  point = fraction.map(digits => ".{digits}") else each("", ".")
+  scale = exponent.map(power => {
+    sign = if power < 0 { "-" } else { each("", "+") }
+    "{each("e", "E")}{sign}{power.abs().zero_pad(each(1, 3, 4))}"
+  })
+
+  number = "{each("", "-", "+")}{whole.map(digits => "{digits}") else ""}{point}{scale else ""}"
+  text = "{header}{good}A,2027-01-01T00:00:00Z,{number}, {number}\t\n"
+  if Range.read(number) is some(Range { low, .. }) {
+    stored = parse_csv(text)[1].with_id(1)
+    expect stored.speed == low and stored.power == low
+    expect parse_skipping_bad(text) == Batch { readings: parse_csv(text) }
+  } else {
+    expect refused_cell(text) == (3, "speed") and parse_skipping_bad(text).skipped.size == 1
+  }
 }
 
 test "extra columns are ignored even if they share a name" {
