@@ -42,7 +42,7 @@
   standard error. Any other command whose output is lost exits with 3.
 - An insert's "in all" is the number of readings now stored, and not the last id.
 - Speed and power are exact, with up to three decimal places, and may be negative. A finer number is
-  refused, and not rounded.
+  refused, and not rounded. A cell may have an exponent of up to three digits, just as an option may.
 - A time is cut to nine decimal places, and a leap second is stored as the second after it.
 - A turbine's name is 1 to 64 bytes, so that a reading fits in the smallest page.
 - Pages are 4,096 bytes, unless `create --page-size` chooses from 256 to 65,536.

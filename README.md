@@ -47,9 +47,9 @@ A reading has to satisfy all the options that are given. Only the first two save
 | `--before TIME` | Anything earlier than that instant |
 
 `insert` takes CSV from a file or standard input. It needs a header with the columns `turbine`,
-`time` (RFC 3339), `speed` (m/s) and `power` (kW). The last line has to end in a newline (LF or
-CRLF), or the whole batch is refused, as it may have been cut short. A file that's cut exactly at
-the end of a line can't be told from a whole one.
+`time` (RFC 3339), `speed` (m/s) and `power` (kW). A number may have an exponent, as in `2.1784e+03`.
+The last line has to end in a newline (LF or CRLF), or the whole batch is refused, as it may have been
+cut short. A file that's cut exactly at the end of a line can't be told from a whole one.
 
 One bad row refuses the whole batch, unless you pass `--skip-bad`. That leaves out each row that has
 too few or too many cells, or a turbine, time, speed or power that can't be stored, and stores the rest:

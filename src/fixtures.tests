@@ -7,7 +7,7 @@ import ./database { Database, Manifest, change, create, view }
 import ./insert
 import ./mapping { Band }
 import ./range { Measure, Range, everything }
-import ./reading { NewReading, Reading }
+import ./reading { NewReading, Number, Reading }
 import ./sample
 import ./tree { Node }
 
@@ -26,8 +26,8 @@ pub fn without_id(reading: Reading) -> NewReading {
   NewReading {
     turbine: reading.turbine,
     time: reading.time,
-    speed: reading.speed,
-    power: reading.power,
+    speed: Number { value: reading.speed },
+    power: Number { value: reading.power },
   }
 }
 

@@ -1,7 +1,7 @@
 // Adds readings to a database.
 import ./database { Database, Manifest }
 import ./pager { FreePages }
-import ./reading { NewReading, Reading }
+import ./reading { NewReading, Number, Reading }
 import ./tree { Store }
 import ./upkeep
 
@@ -80,7 +80,12 @@ pub spec fn adds_batch(
 spec fn is_from(batch: [NewReading], last_id: Int, reading: Reading) -> Bool {
   Reading { id, turbine, time, speed, power } = reading
   last_id < id <= last_id + batch.size
-    and batch[id - last_id - 1] == NewReading { turbine, time, speed, power }
+    and batch[id - last_id - 1] == NewReading {
+      turbine,
+      time,
+      speed: Number { value: speed },
+      power: Number { value: power },
+    }
 }
 
 fn numbered(batch: [NewReading], last_id: Int) -> List<Reading> {
