@@ -117,8 +117,8 @@ read it, and call it damaged.
   It packs what's left of the leaves that had matches into new ones, and writes new branches.
 - **Learning** (`upkeep`, `learn`, `fit`, `layout`). Once a band is a quarter dearer to search than
   when it was learned, or has lost enough readings to account for a quarter of that cost, its ranges
-  are fitted again. So they are once the whole table has lost a quarter as many readings as it now
-  has. The band is split if that saves a fifth of the reading. For one that reads over a fifth of
+  are fitted again. That also happens once the whole table has lost a quarter as many readings as it
+  now has. The band is split if that saves a fifth of the reading. For one that reads over a fifth of
   the table, the saving may take several cuts. An exception list that's left under two fifths full is
   written again in full pages.
 

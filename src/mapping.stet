@@ -99,6 +99,8 @@ pub fn Mapping.with_bands(self, powers: Range, bands: [Band]) -> Mapping {
   last = @band_at(powers.high)
   proof tiles_are_ordered(bands, powers)
   proof tiles_are_ordered(@bands, everything)
+
+  // The bands that go have no power outside the range.
   prove every i, band in @bands {
     if first <= i <= last { powers.contains(band.powers) }
   }
