@@ -6,8 +6,9 @@ import ./audit
 import ./database { Database, Manifest, change, create, view }
 import ./insert
 import ./mapping { Band }
+import ./new_reading { NewReading }
 import ./range { Measure, Range, everything }
-import ./reading { NewReading, Number, Reading }
+import ./reading { Reading }
 import ./sample
 import ./tree { Node }
 
@@ -23,12 +24,8 @@ pub fn between(one: Int, other: Int) -> Range {
 }
 
 pub fn without_id(reading: Reading) -> NewReading {
-  NewReading {
-    turbine: reading.turbine,
-    time: reading.time,
-    speed: Number { value: reading.speed },
-    power: Number { value: reading.power },
-  }
+  Reading { turbine, time, speed, power, .. } = reading
+  NewReading { turbine, time, speed, power }
 }
 
 pub fn sample_batch(count: u32, seed: Int) -> List<NewReading> {

@@ -1,7 +1,8 @@
 // Adds readings to a database.
 import ./database { Database, Manifest }
+import ./new_reading { NewReading }
 import ./pager { FreePages }
-import ./reading { NewReading, Number, Reading }
+import ./reading { Reading }
 import ./tree { Store }
 import ./upkeep
 
@@ -80,12 +81,7 @@ pub spec fn adds_batch(
 spec fn is_from(batch: [NewReading], last_id: Int, reading: Reading) -> Bool {
   Reading { id, turbine, time, speed, power } = reading
   last_id < id <= last_id + batch.size
-    and batch[id - last_id - 1] == NewReading {
-      turbine,
-      time,
-      speed: Number { value: speed },
-      power: Number { value: power },
-    }
+    and batch[id - last_id - 1] == NewReading { turbine, time, speed, power }
 }
 
 fn numbered(batch: [NewReading], last_id: Int) -> List<Reading> {

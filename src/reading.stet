@@ -1,43 +1,17 @@
 // The table's rows, and their form as CSV.
 import csv
-import format
 import system { no_limit }
 import time
 import unicode
+import ./new_reading { NewReading }
 import ./range { Measure }
 
 // The limit lets a reading fit in the smallest page.
 pub type Turbine = Text where 1 <= it.size <= 64, "must be 1 to 64 bytes long"
 
-// A cell that's read as the options are. As a plain Measure, csv would refuse one such as 1e3.
-pub data Number { value: Measure }
-
-Number is csv.Csv {
-  fn put_to(self, edit out: csv.Out, _: format.Levels) { out.put_text("{@value}") }
-
-  fn get_from<I: format.Reader of csv.In>(edit input: I, _: format.Levels) -> Number? {
-    cell = try input.text()
-    value = Measure.read(cell.trim_chars(padding))
-    misfit = if cell.is_empty() { empty_number } else { inexact_number }
-    Number { value: try input.read_or_unfit(value, misfit) }
-  }
-}
-
-const inexact_number = "must be a number with at most 3 decimal places"
-const empty_number = "is empty, but {inexact_number}"
-const padding = ascii_set(" \t")
-
-// A reading as it arrives, before it has an id.
-pub data NewReading { turbine: Turbine, time: time.Timestamp, speed: Number, power: Number }
-NewReading is csv.Csv
-
 // Ids count from 1, in the order that the readings were inserted, and are never used again.
 pub data Reading { id: Int, turbine: Turbine, time: time.Timestamp, speed: Measure, power: Measure }
 Reading is csv.Csv
-
-pub fn NewReading.with_id(self, id: Int) -> Reading {
-  Reading { id, turbine: @turbine, time: @time, speed: @speed.value, power: @power.value }
-}
 
 // Columns are found by the header's names, and any others are ignored.
 pub fn parse_csv(text: Str) -> List<NewReading> {
