@@ -10,6 +10,7 @@ import ./new_reading { NewReading }
 import ./range { Measure, Range, everything }
 import ./reading { Reading }
 import ./sample
+import ./show
 import ./tree { Node }
 
 pub fn reading_of(id: Int, speed: Measure, power: Measure) -> Reading {
@@ -42,7 +43,7 @@ pub fn line_with_outliers() -> List<Reading> {
 
 pub fn as_csv(readings: [Reading]) -> Text {
   var written = List<u8>()
-  reading.write_csv(readings, bytes => written.extend(bytes))
+  show.write_csv(readings, bytes => written.extend(bytes))
   written.utf8_lossy()
 }
 

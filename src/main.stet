@@ -5,10 +5,11 @@ import io
 import system
 import unix { Stderr }
 import ./audit
+import ./batch { BadRow, Batch, Refusal }
 import ./database
 import ./insert
 import ./pager { Damaged, PageSize }
-import ./reading { BadRow, Batch, Reading }
+import ./reading { Reading }
 import ./remove
 import ./sample
 import ./search
@@ -182,20 +183,8 @@ fn print_receipt(receipt: Str) {
 }
 
 fn read_batch(file: Path?, options: InsertOptions) -> Batch {
-  input = io.reader_or_stdin(file).read_all()
-
-  // This comes first, since a cut can also leave part of a character or of a row.
-  if input.last() is some(byte) and byte != '\n' { fail NoFinalNewline {} }
-  text = input.into_text() else fail NotUtf8 {}
-  if options.skip_bad {
-    reading.parse_skipping_bad(text)
-  } else {
-    Batch { readings: reading.parse_csv(text) }
-  }
+  Batch.parse(io.reader_or_stdin(file).read_all(), options.skip_bad)
 }
-
-type NoFinalNewline {}
-type NotUtf8 {}
 
 fn run_search(folder: Path, selected: Selection, options: SearchOptions) {
   // Unless it's overruled, a search scans exactly when the mapping is estimated to read more pages.
@@ -297,7 +286,7 @@ fn run_check(folder: Path) {
 // Unlike `Console.print`, this fails if the output is lost.
 fn print_line(line: Str) { io.with_stdout(add => add("{line}\n")) }
 
-fn print_readings(readings: [Reading]) { io.with_stdout(add => reading.write_csv(readings, add)) }
+fn print_readings(readings: [Reading]) { io.with_stdout(add => show.write_csv(readings, add)) }
 
 fn run(command: Command) {
   // A command opens just one folder, so it can't mix the files of two databases.
@@ -343,10 +332,7 @@ fn main() -> u8 {
       cli.Error(problem) => cli.report(problem)
       csv.ParseError(problem) => Failure.refused.report("{problem}")
       csv.RecordError(problem) => Failure.refused.report("{problem}")
-      reading.OtherHeader(problem) => Failure.refused.report("{problem}")
-      NoFinalNewline(_) =>
-        Failure.refused.report("the last line has no newline, so the input may have been cut short")
-      NotUtf8(_) => Failure.refused.report("the input isn't UTF-8")
+      Refusal(problem) => Failure.refused.report("{problem}")
       database.FolderError(:no_database) => Failure.refused.report("that folder has no database")
       database.FolderError(:has_database) =>
         Failure.refused.report("that folder already has a database")

@@ -1,7 +1,19 @@
-// What the commands print for people.
+// What the commands print.
+import csv
 import ./database { Manifest }
 import ./range { Range }
+import ./reading { Reading }
 import ./search { Estimate, Method, Report }
+
+pub fn write_csv<E>(readings: [Reading], add: fn([u8]) fails E) {
+  var writer = csv.Writer.for_programs(',', line_ending: :lf)
+  writer.write_header<Reading>()
+  add(writer.take_text())
+  for reading in readings {
+    writer.write_record(reading) catch e { panic("a reading has only plain cells: {e}") }
+    add(writer.take_text())
+  }
+}
 
 pub fn summary(manifest: Manifest) -> Text {
   Manifest { readings, exceptions, mapping, .. } = manifest
