@@ -31,7 +31,7 @@ test "each way for the parts to disagree is found" {
   stray = [reading_of(1, 10, 0)]
   change("db", (edit opened, edit free) => match fault {
     :lost_exceptions => opened.manifest.exceptions.root = none
-    :stray_exception => opened.manifest.exceptions.update(opened.pager, edit free, stray)
+    :stray_exception => opened.manifest.exceptions.add(opened.pager, edit free, stray)
     :miscounted_band => _ = opened.manifest.mapping.admit(stray)
     :wrong_order => opened.manifest.readings.order = :power
   })

@@ -42,7 +42,7 @@ test "a manifest of four zero bytes isn't taken for an empty database" {
 test "a change commits to the folder that it began in, though another has taken its name" {
   create("db", 256)
   change("db", (edit opened, edit free) => {
-    opened.manifest.readings.update(opened.pager, edit free, [reading_of(1, 9, 4000)])
+    opened.manifest.readings.add(opened.pager, edit free, [reading_of(1, 9, 4000)])
     io.rename("db", "archive")
     create("db", 256)
   })

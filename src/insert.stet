@@ -50,7 +50,7 @@ pub fn add(edit database: Database, edit free: FreePages, batch: [NewReading]) {
 
   spec added = readings
   exceptions = database.manifest.mapping.admit(readings)
-  database.manifest.readings.update(database.pager, edit free, readings)
+  database.manifest.readings.add(database.pager, edit free, readings)
   prove every store: Store {
     if store.matches_disk() and before.is_exact(store) {
       is_permutation(

@@ -717,7 +717,7 @@ test "every command agrees on whether a folder is sound, damaged or unused" with
 test "check finds a lost exception, though every checksum is right" with scenarios {
   with_farm(() => {
     main_host().run_function(() => database.change("db", (edit opened, edit free) => {
-      opened.manifest.exceptions.update(opened.pager, edit free, [], removed: between(135, 135))
+      opened.manifest.exceptions.remove_keys(opened.pager, edit free, between(135, 135))
     }))
 
     problem = "the exception list doesn't match the readings outside the ranges"

@@ -158,42 +158,28 @@ fn write_node(pager: Pager, edit free: FreePages, node: Node) -> Address {
   pager.write(edit free, bytes.encode(node))
 }
 
-// Removes the readings whose keys are in `removed`, and then adds `added`. It only writes to free
-// pages, so a copy of the Tree from before the call can still be read.
-pub fn Tree.update(
-  edit self,
-  pager: Pager,
-  edit free: FreePages,
-  take added: List<Reading>,
-  removed: Range? = none,
-) {
+// Adding and removing only write to free pages, so a copy of the Tree from before the call can
+// still be read. tree_removal.stet has the ways to remove.
+pub fn Tree.add(edit self, pager: Pager, edit free: FreePages, take added: List<Reading>) {
   claim @order == old @order
   claim every store: Store {
     if succeeds and store.matches_disk() and (old self).is_sound(store) {
       @is_sound(store) and every reading: Reading {
-        is_removed = removed is some(keys) and keys.has(@order.key(reading))
-        kept = if is_removed { 0 } else { (old self).contents(store).count_of(reading) }
-        @contents(store).count_of(reading) == kept + added.count_of(reading)
+        @contents(store).count_of(reading)
+          == (old self).contents(store).count_of(reading) + added.count_of(reading)
       }
     }
   }
 
-  // This is a pass of its own, or a few readings would be spread over all the leaves that it frees.
-  if removed is not none and @root is some(root) {
-    removal = Update { pager, order: @order, removed }
-    left = removal.rewrite(edit free, root, [])
-    @root = removal.write_root(edit free, left)
-  }
-
   added.sort_by_int(reading => @order.key(reading).units)
-  update = Update { pager, order: @order, removed: none }
+  writer = Writer { pager, order: @order }
   subtrees = if @root is some(root) {
-    update.rewrite(edit free, root, added)
+    writer.add_below(edit free, root, added)
   } else {
-    update.write_leaves(edit free, added)
+    writer.write_leaves(edit free, added)
   }
 
-  @root = update.write_root(edit free, subtrees)
+  @root = writer.write_root(edit free, subtrees)
 }
 
 // Whether the leaves' bytes fill under two fifths of the pages, leaving one page aside. A leaf that
@@ -228,13 +214,14 @@ pub fn Tree.repack(edit self, pager: Pager, edit free: FreePages) {
   }
 
   @root = none
-  @update(pager, edit free, readings)
+  @add(pager, edit free, readings)
 }
 
-type Update { pager: read Pager, order: Column, removed: Range? }
+// Writes readings and links to free pages, as the nodes of a tree in this order.
+type Writer { pager: read Pager, order: Column }
 
 // Joins the subtrees into one, unless there are none.
-fn Update.write_root(self, edit free: FreePages, subtrees: [Link]) -> Link? {
+fn Writer.write_root(self, edit free: FreePages, subtrees: [Link]) -> Link? {
   claim every store: Store {
     if succeeds and store.matches_disk() and store.are_sound(subtrees, @order) {
       store.holds(if result is some(root) { [root] } else { [] }, @order, store.below_all(subtrees))
@@ -256,34 +243,29 @@ fn Update.write_root(self, edit free: FreePages, subtrees: [Link]) -> Link? {
 }
 
 // Returns the subtrees that take the place of `link`'s.
-fn Update.rewrite(self, edit free: FreePages, link: Link, added: [Reading]) -> List<Link> {
+fn Writer.add_below(self, edit free: FreePages, link: Link, added: [Reading]) -> List<Link> {
   claim every store: Store {
     if succeeds and store.matches_disk() and store.is_sound(link, @order) {
-      store.holds(result, @order, @kept(store.below(link)) + added)
+      store.holds(result, @order, store.below(link) + added)
     }
   }
 
-  loses_readings = @removed is some(removed) and removed.overlaps(link.keys)
-  if added.is_empty() and not loses_readings { return [link] }
+  if added.is_empty() { return [link] }
 
   match read_node(@pager, link.address) {
-    :leaf(readings) => @rewrite_leaf(edit free, readings, added)
-    :branch(children) => @rewrite_branch(edit free, children, added)
+    :leaf(readings) => @add_to_leaf(edit free, readings, added)
+    :branch(children) => @add_to_branch(edit free, children, added)
   }
 }
 
-fn Update.rewrite_leaf(
+fn Writer.add_to_leaf(
   self,
   edit free: FreePages,
   take readings: List<Reading>,
   added: [Reading],
 ) -> List<Link> {
   claim every store: Store {
-    if succeeds and store.matches_disk() { store.holds(result, @order, @kept(readings) + added) }
-  }
-
-  if @removed is some(removed) {
-    readings.retain(reading => not removed.has(@order.key(reading)))
+    if succeeds and store.matches_disk() { store.holds(result, @order, readings + added) }
   }
 
   readings.extend(added)
@@ -291,7 +273,7 @@ fn Update.rewrite_leaf(
   @write_leaves(edit free, readings)
 }
 
-fn Update.rewrite_branch(
+fn Writer.add_to_branch(
   self,
   edit free: FreePages,
   children: [Link],
@@ -302,7 +284,7 @@ fn Update.rewrite_branch(
         and store.matches_disk()
         and children.size > 0
         and store.are_sound(children, @order) {
-      store.holds(result, @order, @kept(store.below_all(children)) + added)
+      store.holds(result, @order, store.below_all(children) + added)
     }
   }
 
@@ -311,7 +293,7 @@ fn Update.rewrite_branch(
     invariant if at == children.size and at > 0 { rest.is_empty() }
     invariant every store: Store {
       if store.matches_disk() and store.are_sound(children, @order) {
-        store.holds_all_but(rewritten, @order, @kept(store.below_all(children[..at])) + added, rest)
+        store.holds_all_but(rewritten, @order, store.below_all(children[..at]) + added, rest)
       }
     }
 
@@ -321,14 +303,14 @@ fn Update.rewrite_branch(
       rest.size
     }
 
-    rewritten.append(@rewrite(edit free, child, rest[..share]))
+    rewritten.append(@add_below(edit free, child, rest[..share]))
     rest = rest[share..]
   }
 
   if rewritten.size <= 1 { rewritten } else { @write_branches(edit free, rewritten) }
 }
 
-fn Update.write_leaves(self, edit free: FreePages, readings: [Reading]) -> List<Link> {
+fn Writer.write_leaves(self, edit free: FreePages, readings: [Reading]) -> List<Link> {
   proved require @order.sorts(readings)
   claim every store: Store {
     if succeeds and store.matches_disk() { store.holds(result, @order, readings) }
@@ -354,7 +336,7 @@ fn Update.write_leaves(self, edit free: FreePages, readings: [Reading]) -> List<
   links
 }
 
-fn Update.write_leaf(self, edit free: FreePages, readings: [Reading]) -> Link {
+fn Writer.write_leaf(self, edit free: FreePages, readings: [Reading]) -> Link {
   proved require @order.sorts(readings)
   claim every store: Store {
     if succeeds and store.matches_disk() {
@@ -370,7 +352,7 @@ fn Update.write_leaf(self, edit free: FreePages, readings: [Reading]) -> Link {
   }
 }
 
-fn Update.write_branches(self, edit free: FreePages, subtrees: [Link]) -> List<Link> {
+fn Writer.write_branches(self, edit free: FreePages, subtrees: [Link]) -> List<Link> {
   claim every store: Store {
     if succeeds and store.matches_disk() and store.are_sound(subtrees, @order) {
       store.holds(result, @order, store.below_all(subtrees))
@@ -394,7 +376,7 @@ fn Update.write_branches(self, edit free: FreePages, subtrees: [Link]) -> List<L
   links
 }
 
-fn Update.write_branch(self, edit free: FreePages, children: [Link]) -> Link {
+fn Writer.write_branch(self, edit free: FreePages, children: [Link]) -> Link {
   claim every store: Store {
     if succeeds and store.matches_disk() and store.are_sound(children, @order) {
       store.is_sound(result, @order) and store.below(result) == store.below_all(children)
@@ -419,7 +401,7 @@ const small_item_bytes = 12
 
 // About how many of `available` items fit in a page, and never too many. Items vary in size, so
 // this tries nodes of fewer and fewer of them.
-fn Update.capacity(self, available: Int, node_of_first: fn(Int) -> Node) -> Int {
+fn Writer.capacity(self, available: Int, node_of_first: fn(Int) -> Node) -> Int {
   var count = min(available, @pager.page_size / small_item_bytes)
   loop {
     size = bytes.encode(node_of_first(count)).size

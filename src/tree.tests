@@ -30,7 +30,8 @@ test "a tree agrees with a sorted list, and leaves its last version whole" (
     added = List.filled_by(step.added, i => reading_of(at * 256 + i, whole(rng.below(21)), 0))
     removed = step.removed.map(((one, other)) => between(one, other))
     var free = FreePages.all_but(tree.links(pager).map(link => Int(link.address.page)))
-    tree.update(pager, edit free, added, removed)
+    if removed is some(keys) { tree.remove_keys(pager, edit free, keys) }
+    tree.add(pager, edit free, added)
 
     if removed is some(keys) { model.retain(reading => not keys.has(reading.speed)) }
     model = (model + added).sorted_by(reading => reading.speed)
@@ -57,7 +58,7 @@ test "a removal agrees with a sorted list, and leaves the last version whole" (
       Reading { ..reading_of(i, whole(rng.below(21)), 0), turbine: "x".repeat(1 << rng.below(7)) }
     })
 
-    tree.update(pager, edit free, added)
+    tree.add(pager, edit free, added)
     old_tree = tree
     old_model = (model + added).sorted_by(reading => reading.speed)
 
@@ -78,7 +79,7 @@ test "a removal agrees with a sorted list, and leaves the last version whole" (
 test "removing one reading writes its leaf and the branches, and removing none writes nothing" {
   pager = Pager(io.open_to_write("pages"), 1024)
   var tree = Tree { order: :speed }, free = FreePages.all_but([])
-  tree.update(pager, edit free, List.filled_by(5000, i => reading_of(i, whole(i), 0)))
+  tree.add(pager, edit free, List.filled_by(5000, i => reading_of(i, whole(i), 0)))
   pages_after = free.taken.size + 1 + tree.links(pager).count(link => not link.is_leaf())
   for _ in 0..2 {
     tree.remove_matches(pager, edit free, Query { ids: IdRange { low: 70, high: 70 } }, _ => {})
@@ -91,7 +92,7 @@ test "pages stay half full, as readings are removed a few at a time" {
   var tree = Tree { order: :speed }, free = FreePages.all_but([]), rng = random.new(1)
   speeds = each(3, 100, 5000)
   readings = List.filled_by(2000, i => reading_of(i, whole(rng.below(speeds)), 0))
-  tree.update(pager, edit free, readings)
+  tree.add(pager, edit free, readings)
   for gone in 50..=2000 by 50 {
     tree.remove_matches(
       pager,
@@ -100,7 +101,7 @@ test "pages stay half full, as readings are removed a few at a time" {
       _ => {},
     )
     var fresh = Tree { order: :speed }
-    fresh.update(pager, edit free, copy readings[gone..])
+    fresh.add(pager, edit free, copy readings[gone..])
     expect tree.pages() <= 2 * fresh.pages()
   }
 }
@@ -111,14 +112,15 @@ test "readings that replace a range of keys are packed, however many pages it ha
 ) {
   pager = Pager(io.open_to_write("pages"), 512)
   var tree = Tree { order: :speed }, free = FreePages.all_but([])
-  tree.update(pager, edit free, List.filled_by(2560, i => reading_of(i, whole(i / 10), 0)))
+  tree.add(pager, edit free, List.filled_by(2560, i => reading_of(i, whole(i / 10), 0)))
 
   (low, high) = (Int(min(ends.0, ends.1)), Int(max(ends.0, ends.1)))
   added = List.filled_by(count, i => reading_of(i, whole(low + i * (high - low) / count), 0))
-  tree.update(pager, edit free, added, removed: between(low, high))
+  tree.remove_keys(pager, edit free, between(low, high))
+  tree.add(pager, edit free, added)
 
   var fresh = Tree { order: :speed }
-  fresh.update(pager, edit free, added)
+  fresh.add(pager, edit free, added)
   leaves = tree.links(pager).count(link => link.is_leaf() and link.overlaps([between(low, high)]))
   expect leaves <= 2 * fresh.pages() + 2
 }
@@ -126,9 +128,9 @@ test "readings that replace a range of keys are packed, however many pages it ha
 test "adding one reading only writes the path to its leaf" {
   pager = Pager(io.open_to_write("pages"), 1024)
   var tree = Tree { order: :speed }, free = FreePages.all_but([])
-  tree.update(pager, edit free, List.filled_by(5000, i => reading_of(i, whole(i), 0)))
+  tree.add(pager, edit free, List.filled_by(5000, i => reading_of(i, whole(i), 0)))
   pages_before = free.taken.size
-  tree.update(pager, edit free, [reading_of(5000, 2500, 0)])
+  tree.add(pager, edit free, [reading_of(5000, 2500, 0)])
   expect pages_before > 60 and free.taken.size - pages_before <= 5
 }
 
@@ -137,8 +139,8 @@ test "pages fill up when many small batches repeat a few keys" {
   readings = List.filled_by(1500, i => reading_of(i, whole(i % 3), 0))
   var at_once = Tree { order: :speed }, bit_by_bit = Tree { order: :speed }
   var free = FreePages.all_but([])
-  at_once.update(pager, edit free, readings)
-  for batch in readings.chunks(15) { bit_by_bit.update(pager, edit free, copy batch) }
+  at_once.add(pager, edit free, readings)
+  for batch in readings.chunks(15) { bit_by_bit.add(pager, edit free, copy batch) }
   expect bit_by_bit.pages() <= at_once.pages() * 6 / 5
 }
 
@@ -153,6 +155,6 @@ test "the largest readings fit in the smallest pages" {
   }
 
   var tree = Tree { order: :speed }, free = FreePages.all_but([])
-  tree.update(pager, edit free, List.filled(50, largest))
+  tree.add(pager, edit free, List.filled(50, largest))
   expect tree.readings_in(pager, everything) == List.filled(50, largest)
 }

@@ -85,8 +85,9 @@ spec fn Store.holds_all_but(
   }
 }
 
-spec fn Update.kept(self, readings: [Reading]) -> [Reading] {
-  readings.filter(reading => not (@removed is some(keys) and keys.has(@order.key(reading))))
+// The readings whose keys aren't in this range.
+spec fn Column.outside(self, keys: Range, readings: [Reading]) -> [Reading] {
+  readings.filter(reading => not keys.has(@key(reading)))
 }
 
 spec fn Column.sorts(self, readings: [Reading]) -> Bool {

@@ -1,9 +1,96 @@
-// Takes readings out of a tree. They can be scattered over all its leaves, so what's left is packed
-// across the ends of leaves and of branches, and gets new branches.
+// The two ways to take readings out of a tree.
+//
+// Use `remove_keys` to clear a range of keys, as before its readings are replaced. They lie side by
+// side, so it only writes the paths to the range's two ends, and it merges no pages.
+//
+// Use `remove_matches` for whatever a query picks. Those readings can be scattered over all the
+// leaves, so what's left is packed across the ends of leaves and of branches, and every branch is
+// written again.
 part of tree
 
-// Passes the readings that it removes to `on_removed`, a few at a time. Like `update`, it only
-// writes to free pages.
+pub fn Tree.remove_keys(edit self, pager: Pager, edit free: FreePages, keys: Range) {
+  claim @order == old @order
+  claim every store: Store {
+    if succeeds and store.matches_disk() and (old self).is_sound(store) {
+      @is_sound(store) and every reading: Reading {
+        @contents(store).count_of(reading)
+          == if keys.has(@order.key(reading)) {
+            0
+          } else {
+            (old self).contents(store).count_of(reading)
+          }
+      }
+    }
+  }
+
+  root = @root else return
+  writer = Writer { pager, order: @order }
+  left = writer.remove_below(edit free, root, keys)
+  @root = writer.write_root(edit free, left)
+}
+
+// Returns the subtrees that take the place of `link`'s.
+fn Writer.remove_below(self, edit free: FreePages, link: Link, keys: Range) -> List<Link> {
+  claim every store: Store {
+    if succeeds and store.matches_disk() and store.is_sound(link, @order) {
+      store.holds(result, @order, @order.outside(keys, store.below(link)))
+    }
+  }
+
+  if not keys.overlaps(link.keys) { return [link] }
+
+  match read_node(@pager, link.address) {
+    :leaf(readings) => @remove_from_leaf(edit free, readings, keys)
+    :branch(children) => @remove_from_branch(edit free, children, keys)
+  }
+}
+
+fn Writer.remove_from_leaf(
+  self,
+  edit free: FreePages,
+  take readings: List<Reading>,
+  keys: Range,
+) -> List<Link> {
+  claim every store: Store {
+    if succeeds and store.matches_disk() {
+      store.holds(result, @order, @order.outside(keys, readings))
+    }
+  }
+
+  readings.retain(reading => not keys.has(@order.key(reading)))
+
+  // They're in order already, but no answer should depend on that.
+  readings.sort_by(reading => @order.key(reading))
+  @write_leaves(edit free, readings)
+}
+
+fn Writer.remove_from_branch(
+  self,
+  edit free: FreePages,
+  children: [Link],
+  keys: Range,
+) -> List<Link> {
+  claim every store: Store {
+    if succeeds and store.matches_disk() and store.are_sound(children, @order) {
+      store.holds(result, @order, @order.outside(keys, store.below_all(children)))
+    }
+  }
+
+  var left = List<Link>()
+  for at, child in children {
+    invariant every store: Store {
+      if store.matches_disk() and store.are_sound(children, @order) {
+        store.holds(left, @order, @order.outside(keys, store.below_all(children[..at])))
+      }
+    }
+
+    left.append(@remove_below(edit free, child, keys))
+  }
+
+  if left.size <= 1 { left } else { @write_branches(edit free, left) }
+}
+
+// Passes the readings that it removes to `on_removed`, a few at a time.
 pub fn Tree.remove_matches(
   edit self,
   pager: Pager,
@@ -26,7 +113,7 @@ pub fn Tree.remove_matches(
     :power => query.powers
   }
 
-  update = Update { pager, order: @order, removed: none }
+  writer = Writer { pager, order: @order }
   var packer = Packer {}, pending = @roots(), has_removed = false
   while pending.pop() is some(link) {
     invariant every store: Store {
@@ -51,7 +138,7 @@ pub fn Tree.remove_matches(
 
     can_stay = link.is_leaf() and not packer.needs_more(pager.page_size)
     if can_stay and not link.keys.overlaps(keys) {
-      packer.keep(update, edit free, link)
+      packer.keep(writer, edit free, link)
       continue
     }
 
@@ -60,9 +147,9 @@ pub fn Tree.remove_matches(
       :leaf(readings) => {
         matches = query.filter(readings)
         if can_stay and matches.is_empty() {
-          packer.keep(update, edit free, link)
+          packer.keep(writer, edit free, link)
         } else {
-          packer.add(update, edit free, readings.filter(reading => not query.matches(reading)))
+          packer.add(writer, edit free, readings.filter(reading => not query.matches(reading)))
           on_removed(matches)
           has_removed = true
         }
@@ -71,8 +158,8 @@ pub fn Tree.remove_matches(
   }
 
   if has_removed {
-    packer.flush(update, edit free)
-    @root = update.write_root(edit free, packer.leaves)
+    packer.flush(writer, edit free)
+    @root = writer.write_root(edit free, packer.leaves)
   }
 }
 
@@ -93,21 +180,21 @@ fn Packer.needs_more(self, page_size: Int) -> Bool {
     and 2 * bytes.encode(Node.leaf(@loose)).size < page_size
 }
 
-fn Packer.keep(edit self, update: Update, edit free: FreePages, leaf: Link) {
-  @flush(update, edit free)
+fn Packer.keep(edit self, writer: Writer, edit free: FreePages, leaf: Link) {
+  @flush(writer, edit free)
   @leaves.push(leaf)
 }
 
-fn Packer.add(edit self, update: Update, edit free: FreePages, take readings: List<Reading>) {
+fn Packer.add(edit self, writer: Writer, edit free: FreePages, take readings: List<Reading>) {
   @loose.append(readings)
-  if @loose.size * small_item_bytes > pages_per_flush * update.pager.page_size {
-    @flush(update, edit free)
+  if @loose.size * small_item_bytes > pages_per_flush * writer.pager.page_size {
+    @flush(writer, edit free)
   }
 }
 
-fn Packer.flush(edit self, update: Update, edit free: FreePages) {
+fn Packer.flush(edit self, writer: Writer, edit free: FreePages) {
   // They're in order already, but no answer should depend on that.
-  @loose.sort_by(reading => update.order.key(reading))
-  @leaves.append(update.write_leaves(edit free, @loose))
+  @loose.sort_by(reading => writer.order.key(reading))
+  @leaves.append(writer.write_leaves(edit free, @loose))
   @loose.clear()
 }

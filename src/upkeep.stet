@@ -29,7 +29,7 @@ pub fn settle(edit database: Database, edit free: FreePages, take exceptions: Li
   // With too many exceptions, there's no point in writing them before starting over.
   can_list = not has_too_many_exceptions(database.manifest, unwritten: exceptions.size)
   if can_list {
-    database.manifest.exceptions.update(database.pager, edit free, exceptions)
+    database.manifest.exceptions.add(database.pager, edit free, exceptions)
     for powers in stale_stretches(database.manifest, layout) {
       invariant every store: Store {
         if store.matches_disk() and before.is_exact_with(unwritten, store) {
@@ -237,5 +237,8 @@ fn install(
     database.manifest.removed_rows,
     band => layout.cost_of(band),
   )
-  database.manifest.exceptions.update(database.pager, edit free, exceptions, removed: powers)
+
+  // The old exceptions go first, or a few new ones would be spread over all the leaves they had.
+  database.manifest.exceptions.remove_keys(database.pager, edit free, powers)
+  database.manifest.exceptions.add(database.pager, edit free, exceptions)
 }

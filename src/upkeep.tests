@@ -54,11 +54,11 @@ test "an exception list that's already sparse is packed by the next change" {
     edit listed = opened.manifest.exceptions
     expect listed.rows() == 40
     for power in 1..2000 by 50 {
-      listed.update(opened.pager, edit free, List.filled(30, reading_of(0, 0, whole(power))))
+      listed.add(opened.pager, edit free, List.filled(30, reading_of(0, 0, whole(power))))
     }
 
     for power in 1..2000 by 50 {
-      listed.update(opened.pager, edit free, [], removed: between(power, power))
+      listed.remove_keys(opened.pager, edit free, between(power, power))
     }
 
     expect listed.rows() == 40 and listed.pages() > 20
