@@ -12,25 +12,60 @@ const output_header = "id,turbine,time,speed,power\n"
 const running = "A01,2027-01-01T00:00:00Z,9.500,4100.000\n"
 const stopped = "A02,2027-01-01T00:00:00Z,9.400,-12.000\n"
 
-// Starts with a database in the folder db, which has one running turbine and one stopped one.
-fn with_database(scene: fn()) {
+const three_days = """
+  turbine,time,speed,power
+  T01,2026-11-30T23:50:00Z,8.2,2178.4
+  T07,2026-11-30T23:50:00Z,9,0
+  T01,2026-12-01T00:00:00Z,8.4,2350
+  T07,2026-12-01T01:00:00+01:00,9.5,-12
+  T070,2026-12-01T12:00:00Z,10,0
+  T07,2026-12-02T00:00:00Z,11.1,5509.32
+  T07,2026-12-02T00:00:00Z,11.1,5509.32
+
+  """
+
+// What a test's database starts with.
+type Start =
+  | empty
+  | two_readings  // one running turbine and one stopped one, which are also in two.csv
+  | three_days    // seven readings, on both sides of a midnight
+  | branches      // enough for both trees to have branches, and also in outliers.csv
+  | free_pages    // pages to reuse, and in more.csv a batch that adds exceptions and changes bands
+
+// Runs the scene on a machine that has a database in the folder db.
+fn with_database(start: Start, scene: fn()) {
   scenarios.run(main, autostart: false, () => {
-    write_file("two.csv", input_header + running + stopped)
-    expect run_command("create db --page-size 256") == CommandResult {}
-    expect run_command("insert db two.csv")
-      == CommandResult { stdout: "inserted 2 readings, 2 in all\n" }
+    start.set_up()
     scene()
   })
 }
 
-// Starts with a database in the folder db, whose table and exception list both have branches.
-fn with_farm(scene: fn()) {
-  scenarios.run(main, autostart: false, () => {
-    write_file("farm.csv", as_csv(line_with_outliers()))
-    expect run_command("create db --page-size 256") == CommandResult {}
-    expect run_command("insert db farm.csv").exit_code == 0
-    scene()
-  })
+fn Start.set_up(self) {
+  match self {
+    :empty => expect run_command("create db") == CommandResult {}
+    :two_readings => {
+      write_file("two.csv", input_header + running + stopped)
+      expect run_command("create db --page-size 256") == CommandResult {}
+      expect run_command("insert db two.csv")
+        == CommandResult { stdout: "inserted 2 readings, 2 in all\n" }
+    }
+    :three_days => {
+      Start.empty.set_up()
+      expect run_command("insert db", input: three_days).stdout == "inserted 7 readings, 7 in all\n"
+    }
+    :branches => {
+      write_file("outliers.csv", as_csv(line_with_outliers()))
+      expect run_command("create db --page-size 256") == CommandResult {}
+      expect run_command("insert db outliers.csv").exit_code == 0
+    }
+    :free_pages => {
+      Start.two_readings.set_up()
+      expect run_command("insert db", input: run_command("sample 150").stdout).exit_code == 0
+      expect run_command("insert db two.csv").exit_code == 0
+      curtailed = "A03,2027-01-01T00:00:00Z,16,1000\n".repeat(6)
+      write_file("more.csv", "{input_header}{curtailed}A04,2027-01-01T00:00:00Z,1,8000\n")
+    }
+  }
 }
 
 fn failure(exit_code: Int, message: Str) -> CommandResult {
@@ -38,7 +73,7 @@ fn failure(exit_code: Int, message: Str) -> CommandResult {
 }
 
 test "readings come back in the order that they were inserted" with scenarios {
-  with_database(() => {
+  with_database(:two_readings, () => {
     expect run_command("insert db", input: input_header + running).stdout
       == "inserted 1 reading, 3 in all\n"
     expect run_command("insert db -", input: input_header).stdout
@@ -48,7 +83,7 @@ test "readings come back in the order that they were inserted" with scenarios {
 }
 
 test "a time is cut to nine places, and a leap second is the second after it" with scenarios {
-  with_database(() => {
+  with_database(:two_readings, () => {
     (given, stored) = each(
       ("2026-01-01T00:00:00.1234567899Z", "2026-01-01T00:00:00.123456789Z"),
       ("2016-12-31T23:59:60Z", "2017-01-01T00:00:00Z"),
@@ -60,7 +95,7 @@ test "a time is cut to nine places, and a leap second is the second after it" wi
 }
 
 test "a sample depends only on its seed, and can be inserted" with scenarios {
-  with_database(() => {
+  with_database(:two_readings, () => {
     made_up = run_command("sample 30 --seed 2").stdout
     expect made_up == run_command("sample 30 --seed 2").stdout
     expect made_up != run_command("sample 30").stdout
@@ -69,7 +104,7 @@ test "a sample depends only on its seed, and can be inserted" with scenarios {
 }
 
 test "a search reports its plan, its matches and its wasted reads" with scenarios {
-  with_database(() => {
+  with_database(:two_readings, () => {
     report = """
       plan: mapping (estimated 1 page by mapping, 1 page by scan)
       speeds: 9.400..9.500
@@ -90,7 +125,7 @@ test "a search reports its plan, its matches and its wasted reads" with scenario
 }
 
 test "the exception list's rows and pages are among the wasted reads" with scenarios {
-  with_farm(() => {
+  with_database(:branches, () => {
     expect run_command("search db --power 101..103 --count").stdout == """
       plan: mapping (estimated 5 pages by mapping, 27 pages by scan)
       speeds: 96.000..104.000
@@ -109,7 +144,7 @@ fn numbers_at(label: Str, report: Str) -> List<Int> {
 }
 
 test "a search scans just when the mapping is estimated to read more pages" with scenarios {
-  with_farm(() => {
+  with_database(:branches, () => {
     (arguments, sign, plan) = each(
       ("--power 100..120", -1, "mapping"),
       ("--power 400.. --speed 400..", 0, "mapping"),
@@ -129,41 +164,21 @@ test "a search scans just when the mapping is estimated to read more pages" with
   })
 }
 
-// Starts with a database in the folder farm, whose readings lie on both sides of a midnight.
-fn with_three_days(scene: fn()) {
-  scenarios.run(main, autostart: false, () => {
-    batch = """
-      turbine,time,speed,power
-      T01,2026-11-30T23:50:00Z,8.2,2178.4
-      T07,2026-11-30T23:50:00Z,9,0
-      T01,2026-12-01T00:00:00Z,8.4,2350
-      T07,2026-12-01T01:00:00+01:00,9.5,-12
-      T070,2026-12-01T12:00:00Z,10,0
-      T07,2026-12-02T00:00:00Z,11.1,5509.32
-      T07,2026-12-02T00:00:00Z,11.1,5509.32
-
-      """
-    expect run_command("create farm") == CommandResult {}
-    expect run_command("insert farm", input: batch).stdout == "inserted 7 readings, 7 in all\n"
-    scene()
-  })
-}
-
 test "a search picks readings by turbine, time and id" with scenarios {
-  with_three_days(() => {
+  with_database(:three_days, () => {
     day = "--since 2026-12-01 --before 2026-12-02T01:00:00+01:00"
     idle = "4,T07,2026-12-01T00:00:00Z,9.500,-12.000\n"
-    expect run_command("search farm --turbine T07 --turbine T01 {day}").stdout
+    expect run_command("search db --turbine T07 --turbine T01 {day}").stdout
       == "{output_header}3,T01,2026-12-01T00:00:00Z,8.400,2350.000\n{idle}"
-    expect run_command("search farm --id 3..4 --power ..0").stdout == output_header + idle
+    expect run_command("search db --id 3..4 --power ..0").stdout == output_header + idle
 
-    unknown = run_command("search farm --turbine T99")
+    unknown = run_command("search db --turbine T99")
     expect unknown.exit_code == 0 and unknown.stdout == output_header
   })
 }
 
 test "turbine, time and id change neither the plan nor the reads, but add waste" with scenarios {
-  with_farm(() => {
+  with_database(:branches, () => {
     command = "search db --count {each("--power 101..103", "--speed 101..103")}"
     (narrower, matches) = each(
       ("--id 103", 1),
@@ -181,7 +196,7 @@ test "turbine, time and id change neither the plan nor the reads, but add waste"
 }
 
 test "a malformed selection is refused" with scenarios {
-  with_database(() => {
+  with_database(:two_readings, () => {
     command = each("search", "remove")
     for (arguments, complaint) in [
       ("--since yesterday", "--since must be a time"),
@@ -201,15 +216,15 @@ test "a malformed selection is refused" with scenarios {
 }
 
 test "a removal takes what's selected, and the other readings keep their ids" with scenarios {
-  with_three_days(() => {
-    expect run_command("remove farm --id 7..")
+  with_database(:three_days, () => {
+    expect run_command("remove db --id 7..")
       == CommandResult { stdout: "removed 1 reading, 6 left\n" }
-    idle = "remove farm --turbine T07 --power ..0 --speed 6..20"
+    idle = "remove db --turbine T07 --power ..0 --speed 6..20"
     expect run_command(idle) == CommandResult { stdout: "removed 2 readings, 4 left\n" }
     expect run_command(idle) == CommandResult { stdout: "removed 0 readings, 4 left\n" }
-    expect run_command("insert farm", input: "{input_header}T07,2026-12-01T00:00:00Z,9.5,3440.5\n")
+    expect run_command("insert db", input: "{input_header}T07,2026-12-01T00:00:00Z,9.5,3440.5\n")
       == CommandResult { stdout: "inserted 1 reading, 5 in all\n" }
-    expect run_command("search farm").stdout == """
+    expect run_command("search db").stdout == """
       id,turbine,time,speed,power
       1,T01,2026-11-30T23:50:00Z,8.200,2178.400
       3,T01,2026-12-01T00:00:00Z,8.400,2350.000
@@ -218,13 +233,13 @@ test "a removal takes what's selected, and the other readings keep their ids" wi
       8,T07,2026-12-01T00:00:00Z,9.500,3440.500
 
       """
-    expect run_command("remove farm --turbine T01 --turbine T070 --turbine T01").stdout
+    expect run_command("remove db --turbine T01 --turbine T070 --turbine T01").stdout
       == "removed 3 readings, 2 left\n"
   })
 }
 
 test "a table that's emptied stays usable" with scenarios {
-  with_farm(() => {
+  with_database(:branches, () => {
     for count in [300, 0] {
       expect run_command("remove db --id 1..").stdout == "removed {count} readings, 0 left\n"
     }
@@ -239,7 +254,7 @@ test "a table that's emptied stays usable" with scenarios {
 }
 
 test "a removal that may be a slip is refused, though a search allows it" with scenarios {
-  with_database(() => {
+  with_database(:two_readings, () => {
     before = both_files()
     for arguments in [
       "db",
@@ -262,7 +277,7 @@ test "a removal that may be a slip is refused, though a search allows it" with s
   })
 }
 
-// What `with_database` made, in the last build that had no removals.
+// The database of `:two_readings`, as it was saved by the last build that had no removals.
 const old_manifest = "Q3L+1YR8SoF7O59l6YK4Lrtj4MAJ1oHTVaMF+wx8Sq+ZM5216UkuLi0xMi4wMDEAAGAAUS0x"
   + "Mi4wMDAuLjQxMDAuMDAwAAJhTDkuNDAwLi45LjUwMARKNDEwMC4wMDEuLgAAYACCuC67Y4Q5"
   + "BS8+r5mH8YMre4er/PoAG9mIiysYNAECTDkuNDAwLi45LjUwMMAAvBkAAQ=="
@@ -270,7 +285,7 @@ const old_manifest = "Q3L+1YR8SoF7O59l6YK4Lrtj4MAJ1oHTVaMF+wx8Sq+ZM5216UkuLi0xMi
 const old_page = "wR3rogXYXQC80L/YxgnWAhm4JENBMDJiG4DsNmsAOd8uARkcJUNBMDFiG4DsNmsAGqCPPg=="
 
 test "a database from before there were removals carries on from its last id" with scenarios {
-  with_database(() => {
+  with_database(:two_readings, () => {
     var page = codec.from_base64(old_page) else panic("it's base64")
     page.grow_to(256, 0)
     write_file("db/gust.pages", page)
@@ -283,7 +298,7 @@ test "a database from before there were removals carries on from its last id" wi
 }
 
 test "bands and check describe the database" with scenarios {
-  with_database(() => {
+  with_database(:two_readings, () => {
     summary = "2 readings in 1 page, 3 bands, 0 exceptions in 0 pages\n"
     expect run_command("check db") == CommandResult { stdout: "ok: {summary}" }
     expect run_command("bands db").stdout == """
@@ -297,7 +312,7 @@ test "bands and check describe the database" with scenarios {
 }
 
 test "one bad line refuses the whole batch" with scenarios {
-  with_database(() => {
+  with_database(:two_readings, () => {
     refused = run_command("insert db", input: "{input_header}{running}A03,noon,1,1\n")
     expect refused.exit_code == 1 and refused.stderr.contains("line 3")
     expect run_command("insert db", input: "{input_header}{running}\"A03\n").exit_code == 1
@@ -309,17 +324,16 @@ test "one bad line refuses the whole batch" with scenarios {
 const cut_short = "the last line has no newline, so the input may have been cut short"
 
 test "a batch that's cut short is refused, and can be sent again" with scenarios {
-  scenarios.run(main, autostart: false, () => {
+  with_database(:empty, () => {
     start = "{input_header}T01,2026-01-01T00:00:00Z,8.2,2178.4\nT02,2026-01-01"
     write_file("cut.csv", "{start}T00:00:00Z,11.1,550")
     write_file("whole.csv", "{start}T00:00:00Z,11.1,5509.32\n")
-    expect run_command("create farm") == CommandResult {}
-    expect run_command("insert farm cut.csv") == failure(1, cut_short)
+    expect run_command("insert db cut.csv") == failure(1, cut_short)
     for input in ["{start}T00:00:00Z,11.1,5509.32", "turbine,time,speed,power", start] {
-      expect run_command("insert farm", input: input) == failure(1, cut_short)
+      expect run_command("insert db", input: input) == failure(1, cut_short)
     }
 
-    expect run_command("insert farm whole.csv")
+    expect run_command("insert db whole.csv")
       == CommandResult { stdout: "inserted 2 readings, 2 in all\n" }
     more = """
       turbine,time,speed,power
@@ -328,9 +342,9 @@ test "a batch that's cut short is refused, and can be sent again" with scenarios
       T04,2026-01-01T00:00:00.1234567899Z,2.5,-12
 
       """
-    expect run_command("insert farm", input: more.replace("\n", "\r\n"))
+    expect run_command("insert db", input: more.replace("\n", "\r\n"))
       == CommandResult { stdout: "inserted 3 readings, 5 in all\n" }
-    expect run_command("search farm").stdout == """
+    expect run_command("search db").stdout == """
       id,turbine,time,speed,power
       1,T01,2026-01-01T00:00:00Z,8.200,2178.400
       2,T02,2026-01-01T00:00:00Z,11.100,5509.320
@@ -343,7 +357,7 @@ test "a batch that's cut short is refused, and can be sent again" with scenarios
 }
 
 test "wherever a batch is cut, it gives whole readings or changes nothing" with scenarios {
-  with_database(() => {
+  with_database(:two_readings, () => {
     rows = ["Ø1,2027-01-01T00:00:00Z,1.000,1.250\n", "\"A,2\",2027-01-01T00:00:00Z,1.000,-1.500\n"]
     batch = "\u{feff}{input_header}{rows[0]}{rows[1]}".replace("\n", each("\n", "\r\n"))
     is_from_file = each(true, false)
@@ -370,14 +384,14 @@ test "wherever a batch is cut, it gives whole readings or changes nothing" with 
 }
 
 test "a missing newline is reported, whatever else is wrong" (rest: List<u8>) with scenarios {
-  with_database(() => {
+  with_database(:two_readings, () => {
     input = concat([each("", input_header + running), rest, [each(u8(0xff), '0', '\r', ' ')]])
     expect run_command("insert db", input: input) == failure(1, cut_short)
   })
 }
 
 test "empty input is refused for having no header" with scenarios {
-  with_database(() => {
+  with_database(:two_readings, () => {
     expect run_command("insert db", input: "")
       == failure(1, "turbine: there's no column with this name, on line 1")
   })
@@ -387,7 +401,7 @@ const wrong_width = "a row has a different number of cells than the header"
 const exact_number = "must be a number with at most 3 decimal places"
 
 test "--skip-bad stores the good rows, and names and counts the others" with scenarios {
-  scenarios.run(main, autostart: false, () => {
+  with_database(:empty, () => {
     day = """
       turbine,time,speed,power
       T01,2026-12-01T00:00:00Z,8.2,2178.4
@@ -400,8 +414,7 @@ test "--skip-bad stores the good rows, and names and counts the others" with sce
 
       """
     write_file("day.csv", day)
-    expect run_command("create farm") == CommandResult {}
-    expect run_command("insert farm --skip-bad day.csv") == CommandResult {
+    expect run_command("insert db --skip-bad day.csv") == CommandResult {
       stdout: "inserted 3 readings, 3 in all, 4 skipped\n",
       stderr: """
         gust: skipped line 3: speed: is empty, but {exact_number}
@@ -413,7 +426,7 @@ test "--skip-bad stores the good rows, and names and counts the others" with sce
     }
 
     first = "{input_header}T01,2026-12-01T00:10:00Z,8.4,2350\n"
-    expect run_command("insert farm", input: "{first}T02,2026-12-01T00:10:00Z,8.3,NaN\n")
+    expect run_command("insert db", input: "{first}T02,2026-12-01T00:10:00Z,8.3,NaN\n")
       == failure(1, "power: {exact_number}, on line 3")
 
     noted = """
@@ -425,7 +438,7 @@ test "--skip-bad stores the good rows, and names and counts the others" with sce
       ,2200,8.3,2026-02-30T00:10:00Z,T02,
 
       """
-    expect run_command("insert farm --skip-bad", input: noted.replace("\n", "\r\n"))
+    expect run_command("insert db --skip-bad", input: noted.replace("\n", "\r\n"))
       == CommandResult {
         stdout: "inserted 1 reading, 4 in all, 2 skipped\n",
         stderr: """
@@ -436,11 +449,11 @@ test "--skip-bad stores the good rows, and names and counts the others" with sce
       }
 
     clean = "{input_header}T02,2026-12-01T00:20:00Z,11.1,5509.32\n"
-    expect run_command("insert farm --skip-bad", input: clean)
+    expect run_command("insert db --skip-bad", input: clean)
       == CommandResult { stdout: "inserted 1 reading, 5 in all, 0 skipped\n" }
-    expect run_command("insert farm - --skip-bad", input: input_header)
+    expect run_command("insert db - --skip-bad", input: input_header)
       == CommandResult { stdout: "inserted 0 readings, 5 in all, 0 skipped\n" }
-    expect run_command("search farm").stdout == """
+    expect run_command("search db").stdout == """
       id,turbine,time,speed,power
       1,T01,2026-12-01T00:00:00Z,8.200,2178.400
       2,T04,2026-12-01T00:00:00Z,9.000,0.000
@@ -453,7 +466,7 @@ test "--skip-bad stores the good rows, and names and counts the others" with sce
 }
 
 test "--skip-bad still refuses a batch that can't be trusted, and names no row" with scenarios {
-  with_database(() => {
+  with_database(:two_readings, () => {
     before = both_files()
     row = "T01,2026-12-01T00:20:00Z,8.2,2178.4\n"
     open_quote = "\"T02,2026-12-01T00:20:00Z,8.3,2200\nT03,2026-12-01T00:20:00Z,8.4,2350\n"
@@ -479,11 +492,10 @@ test "--skip-bad still refuses a batch that can't be trusted, and names no row" 
 }
 
 test "--skip-bad refuses a second header that differs, and skips one that doesn't" with scenarios {
-  scenarios.run(main, autostart: false, () => {
-    insert = "insert farm --skip-bad"
+  with_database(:empty, () => {
+    insert = "insert db --skip-bad"
     first = "{input_header}T1,2026-01-01T00:00:00Z,5,100\n"
     other_header = "is a header that differs from the first"
-    expect run_command("create farm") == CommandResult {}
 
     swapped = "{first}turbine,time,power,speed\nT2,2026-01-01T00:00:00Z,2000,8\n"
     expect run_command(insert, input: swapped) == failure(1, "line 3 {other_header}")
@@ -512,7 +524,7 @@ test "--skip-bad refuses a second header that differs, and skips one that doesn'
       """
     expect run_command(insert, input: named)
       == CommandResult { stdout: "inserted 1 reading, 3 in all, 0 skipped\n" }
-    expect run_command("search farm").stdout == """
+    expect run_command("search db").stdout == """
       id,turbine,time,speed,power
       1,T1,2026-01-01T00:00:00Z,5.000,100.000
       2,T2,2026-01-01T00:00:00Z,8.000,2000.000
@@ -523,7 +535,7 @@ test "--skip-bad refuses a second header that differs, and skips one that doesn'
 }
 
 test "a speed or a power may have an exponent" with scenarios {
-  scenarios.run(main, autostart: false, () => {
+  with_database(:empty, () => {
     exact = """
       turbine,time,speed,power
       T1,2026-01-01T00:20:00Z,8.2e0,2.178400e+03
@@ -531,8 +543,7 @@ test "a speed or a power may have an exponent" with scenarios {
       T3,2026-01-01T00:20:00Z,25e-1,-1.5E+01
 
       """
-    expect run_command("create farm") == CommandResult {}
-    expect run_command("insert farm", input: exact)
+    expect run_command("insert db", input: exact)
       == CommandResult { stdout: "inserted 3 readings, 3 in all\n" }
 
     mixed = """
@@ -542,7 +553,7 @@ test "a speed or a power may have an exponent" with scenarios {
       T3,2026-01-01T00:30:00Z,7,1.2345e3
 
       """
-    expect run_command("insert farm --skip-bad", input: mixed) == CommandResult {
+    expect run_command("insert db --skip-bad", input: mixed) == CommandResult {
       stdout: "inserted 1 reading, 4 in all, 2 skipped\n",
       stderr: """
         gust: skipped line 2: speed: {exact_number}
@@ -551,7 +562,7 @@ test "a speed or a power may have an exponent" with scenarios {
         """,
     }
 
-    expect run_command("search farm").stdout == """
+    expect run_command("search db").stdout == """
       id,turbine,time,speed,power
       1,T1,2026-01-01T00:20:00Z,8.200,2178.400
       2,T2,2026-01-01T00:20:00Z,10.000,1000.000
@@ -563,7 +574,7 @@ test "a speed or a power may have an exponent" with scenarios {
 }
 
 test "a database isn't made twice, or by accident" with scenarios {
-  with_database(() => {
+  with_database(:two_readings, () => {
     expect run_command("create db") == failure(1, "that folder already has a database")
     expect run_command("insert other two.csv") == failure(1, "that folder has no database")
     expect run_command("remove other --id 1") == failure(1, "that folder has no database")
@@ -574,7 +585,7 @@ test "a database isn't made twice, or by accident" with scenarios {
 }
 
 test "a damaged file is reported, and no rows are printed" with scenarios {
-  with_database(() => {
+  with_database(:two_readings, () => {
     (name, part) = each(("db/gust.pages", "page 0"), ("db/gust.manifest", "the manifest"))
     var contents = read_file_bytes(name) else panic("the database has this file")
     contents[20] ^= 1
@@ -599,7 +610,7 @@ fn Damage.apply(self, edit file: List<u8>, page: Int) {
 }
 
 test "check finds damage in any page, and a search reports it or is exact" with scenarios {
-  with_farm(() => {
+  with_database(:branches, () => {
     expect run_command("check db").stdout
       == "ok: 300 readings in 27 pages, 27 bands, 24 exceptions in 3 pages\n"
     intact = read_file_bytes("db/gust.pages") else panic("the database has this file")
@@ -625,7 +636,7 @@ test "check finds damage in any page, and a search reports it or is exact" with 
 }
 
 test "a removal that meets damage in any page removes nothing" with scenarios {
-  with_farm(() => {
+  with_database(:branches, () => {
     intact = read_file_bytes("db/gust.pages") else panic("the database has this file")
     manifest = read_file_bytes("db/gust.manifest")
     for page in 0..intact.size / 256 {
@@ -641,7 +652,7 @@ test "a removal that meets damage in any page removes nothing" with scenarios {
 }
 
 test "a file that's cut short is reported, and an insert leaves it alone" with scenarios {
-  with_farm(() => {
+  with_database(:branches, () => {
     name = each("db/gust.pages", "db/gust.manifest")
     intact = read_file_bytes(name) else panic("the database has this file")
     cut = intact[..each(0, 3, 4, intact.size / 2, intact.size - 1)]
@@ -649,7 +660,7 @@ test "a file that's cut short is reported, and an insert leaves it alone" with s
     for command in [
       "check db",
       "search db --plan mapping",
-      "insert db farm.csv",
+      "insert db outliers.csv",
       "remove db --id 1",
     ] {
       refused = run_command(command)
@@ -661,7 +672,7 @@ test "a file that's cut short is reported, and an insert leaves it alone" with s
 }
 
 test "a database that has lost its manifest is reported as damaged" with scenarios {
-  with_database(() => {
+  with_database(:two_readings, () => {
     remove_file("db/gust.manifest")
     expect run_command("check db") == failure(4, "the database is damaged: the manifest is missing")
   })
@@ -682,7 +693,7 @@ fn both_files() -> List<List<u8>?> {
 }
 
 test "a search changes neither file, however much it wastes" with scenarios {
-  with_farm(() => {
+  with_database(:branches, () => {
     before = both_files()
     expect run_command("search db --power 101 --plan {each("mapping", "scan")}").exit_code == 0
     expect both_files() == before
@@ -690,7 +701,7 @@ test "a search changes neither file, however much it wastes" with scenarios {
 }
 
 test "every command agrees on whether a folder is sound, damaged or unused" with scenarios {
-  with_database(() => {
+  with_database(:two_readings, () => {
     manifest = each(FileState.all)
     pages = each(FileState.all)
     manifest.apply("db/gust.manifest")
@@ -715,7 +726,7 @@ test "every command agrees on whether a folder is sound, damaged or unused" with
 }
 
 test "check finds a lost exception, though every checksum is right" with scenarios {
-  with_farm(() => {
+  with_database(:branches, () => {
     main_host().run_function(() => database.change("db", (edit opened, edit free) => {
       opened.manifest.exceptions.remove_keys(opened.pager, edit free, between(135, 135))
     }))
@@ -726,36 +737,25 @@ test "check finds a lost exception, though every checksum is right" with scenari
 }
 
 test "whatever fails, a database is made whole or not at all" with scenarios {
-  with_database(() => check_all_or_nothing("create other", reads: ["search other"]))
+  with_database(:two_readings, () => check_all_or_nothing("create other", reads: ["search other"]))
 }
 
 test "whatever fails, an insert and its mapping are stored whole or not at all" with scenarios {
-  with_database(() => {
+  with_database(:two_readings, () => {
     write_file("more.csv", run_command("sample 60").stdout)
     check_all_or_nothing("insert db more.csv", reads: ["search db", "bands db", "check db"])
   })
 }
 
-// Leaves free pages to reuse, and in more.csv a batch that adds exceptions and changes a few bands.
-fn with_used_database(scene: fn()) {
-  with_database(() => {
-    expect run_command("insert db", input: run_command("sample 150").stdout).exit_code == 0
-    expect run_command("insert db two.csv").exit_code == 0
-    curtailed = "A03,2027-01-01T00:00:00Z,16,1000\n"
-    write_file("more.csv", input_header + curtailed.repeat(6) + "A04,2027-01-01T00:00:00Z,1,8000\n")
-    scene()
-  })
-}
-
 test "whatever fails, an insert that reuses pages keeps every reading covered" with scenarios {
-  with_used_database(() => {
+  with_database(:free_pages, () => {
     reads: List<Text> = ["search db --power ..1000 --plan mapping", "bands db", "check db"]
     check_all_or_nothing("insert db more.csv", reads: reads)
   })
 }
 
 test "a failed insert says so if its batch may be stored" with scenarios {
-  with_database(() => {
+  with_database(:two_readings, () => {
     outcome = simulate(only: [:error], () => run_command("insert db two.csv"))
     is_stored = run_command("check db").stdout.starts_with("ok: 4 readings")
     if outcome.exit_code == 5 {
@@ -774,7 +774,7 @@ fn names_torn_row(outcome: CommandResult) -> Bool {
 }
 
 test "a missing or damaged database is reported after the skipped rows" with scenarios {
-  with_database(() => {
+  with_database(:two_readings, () => {
     remove_file("db/gust.manifest")
     (folder, exit_code, complaint) = each(
       ("other", 1, "that folder has no database"),
@@ -786,7 +786,7 @@ test "a missing or damaged database is reported after the skipped rows" with sce
 }
 
 test "whatever fails, no receipt is printed without naming the skipped rows" with scenarios {
-  with_database(() => {
+  with_database(:two_readings, () => {
     write_file("torn.csv", torn_batch)
     outcome = simulate(only: [:error], () => run_command("insert db --skip-bad torn.csv"))
     is_stored = run_command("check db").stdout.starts_with("ok: 3 readings")
@@ -805,7 +805,7 @@ test "whatever fails, no receipt is printed without naming the skipped rows" wit
 }
 
 test "even after a kill, a batch is only stored if its skipped rows were named" with scenarios {
-  with_database(() => {
+  with_database(:two_readings, () => {
     write_file("torn.csv", torn_batch)
     outcome = simulate(() => run_command("insert db --skip-bad torn.csv"))
     expect names_torn_row(outcome) or run_command("check db").stdout.starts_with("ok: 2 readings")
@@ -813,7 +813,7 @@ test "even after a kill, a batch is only stored if its skipped rows were named" 
 }
 
 test "if neither stream takes the skipped rows, nothing is stored" with scenarios {
-  with_database(() => {
+  with_database(:two_readings, () => {
     write_file("torn.csv", torn_batch)
     before = both_files()
     faults =
@@ -825,7 +825,7 @@ test "if neither stream takes the skipped rows, nothing is stored" with scenario
 }
 
 test "an insert that's in doubt names its skipped rows" with scenarios {
-  with_database(() => {
+  with_database(:two_readings, () => {
     write_file("torn.csv", torn_batch)
     in_the_manifest = "cut_short(file_write, 2)"
     outcome = simulate(replay: in_the_manifest, () => run_command("insert db --skip-bad torn.csv"))
@@ -834,14 +834,14 @@ test "an insert that's in doubt names its skipped rows" with scenarios {
 }
 
 test "whatever fails, a removal and its mapping are stored whole or not at all" with scenarios {
-  with_used_database(() => {
+  with_database(:free_pages, () => {
     reads: List<Text> = ["search db --plan mapping", "bands db", "check db"]
     check_all_or_nothing("remove db --id 40..", reads: reads)
   })
 }
 
 test "a failed removal says so if it may have happened, and frees no id" with scenarios {
-  with_database(() => {
+  with_database(:two_readings, () => {
     outcome = simulate(only: [:error], () => run_command("remove db --id 2"))
     is_removed = run_command("check db").stdout.starts_with("ok: 1 reading ")
     if outcome.exit_code == 5 {
@@ -866,13 +866,15 @@ test "two commands at once act as if one ran after the other" (
   first: Concurrent,
   second: Concurrent,
 ) with scenarios {
-  with_database(() => check_concurrent(first.arguments, second.arguments, reads: ["search db"]))
+  with_database(:two_readings, () => check_concurrent(first.arguments, second.arguments, reads: [
+    "search db",
+  ]))
 }
 
 // The first insert frees pages that the reader is yet to read, and the second would write over
 // them.
 test "a reader that overlaps two inserts sees one version, whole" with scenarios {
-  with_database(() => {
+  with_database(:two_readings, () => {
     reader = each("search db", "check db")
     before = run_command(reader)
     last_operation = 20
@@ -894,7 +896,7 @@ test "a reader that overlaps two inserts sees one version, whole" with scenarios
 }
 
 test "a search that overlaps a removal and an insert sees one version, whole" with scenarios {
-  with_database(() => {
+  with_database(:two_readings, () => {
     before = run_command("search db")
     last_operation = 20
     operation = each(1..=last_operation)
@@ -941,7 +943,7 @@ fn both_tables(top: Str) -> List<CommandResult> {
 }
 
 test "a command whose folder is replaced acts wholly on the old one or the new" with scenarios {
-  with_database(() => {
+  with_database(:two_readings, () => {
     command = each("create", "insert", "remove --id 1", "search", "check", "bands")
     for top in ["before", "during", "after"] { make_two_folders(top, command) }
 
