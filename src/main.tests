@@ -871,49 +871,47 @@ test "two commands at once act as if one ran after the other" (
   ]))
 }
 
-// The first insert frees pages that the reader is yet to read, and the second would write over
-// them.
+// Makes the changes while the reader is paused, at each of its file operations in turn. The first
+// change frees pages that the reader is yet to read, and the second would write over them.
+fn expect_one_version(reader: Str, changes: [Str], receipts: [Text]) {
+  before = run_command(reader)
+  last_operation = 20
+  operation = each(1..=last_operation)
+  (seen, changed) = sim.pause_at_file_operation(
+    operation,
+    1s,
+    () => run_command(reader),
+    _ => changes.map(change => run_command(change).stdout),
+  )
+
+  if changed is some(printed) {
+    expect operation < last_operation  // Or else later operations aren't tried.
+    expect printed == receipts
+  }
+
+  expect seen.exit_code == 0 and (seen == before or seen == run_command(reader))
+}
+
 test "a reader that overlaps two inserts sees one version, whole" with scenarios {
-  with_database(:two_readings, () => {
-    reader = each("search db", "check db")
-    before = run_command(reader)
-    last_operation = 20
-    operation = each(1..=last_operation)
-    (seen, inserts) = sim.pause_at_file_operation(
-      operation,
-      1s,
-      () => run_command(reader),
-      _ => [run_command("insert db two.csv").stdout, run_command("insert db two.csv").stdout],
-    )
-
-    if inserts is some(printed) {
-      expect operation < last_operation  // Or else later operations aren't tried.
-      expect printed == ["inserted 2 readings, 4 in all\n", "inserted 2 readings, 6 in all\n"]
-    }
-
-    expect seen.exit_code == 0 and (seen == before or seen == run_command(reader))
-  })
+  with_database(
+    :two_readings,
+    () => expect_one_version(
+      reader: each("search db", "check db"),
+      changes: ["insert db two.csv", "insert db two.csv"],
+      receipts: ["inserted 2 readings, 4 in all\n", "inserted 2 readings, 6 in all\n"],
+    ),
+  )
 }
 
 test "a search that overlaps a removal and an insert sees one version, whole" with scenarios {
-  with_database(:two_readings, () => {
-    before = run_command("search db")
-    last_operation = 20
-    operation = each(1..=last_operation)
-    (seen, changes) = sim.pause_at_file_operation(
-      operation,
-      1s,
-      () => run_command("search db"),
-      _ => [run_command("remove db --id 1..").stdout, run_command("insert db two.csv").stdout],
-    )
-
-    if changes is some(printed) {
-      expect operation < last_operation  // Or else later operations aren't tried.
-      expect printed == ["removed 2 readings, 0 left\n", "inserted 2 readings, 2 in all\n"]
-    }
-
-    expect seen.exit_code == 0 and (seen == before or seen == run_command("search db"))
-  })
+  with_database(
+    :two_readings,
+    () => expect_one_version(
+      reader: "search db",
+      changes: ["remove db --id 1..", "insert db two.csv"],
+      receipts: ["removed 2 readings, 0 left\n", "inserted 2 readings, 2 in all\n"],
+    ),
+  )
 }
 
 // Makes `top`/db, which only has a database if the command needs one, and `top`/spare, which does.
