@@ -1,5 +1,4 @@
-const wrong_width = "a row has a different number of cells than the header"
-const exact_number = "must be a number with at most 3 decimal places"
+import ./fixtures { exact_number, wrong_width }
 
 test "a bad row is set aside wherever it is, with what's wrong" {
   (row, problem) = each(

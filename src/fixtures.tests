@@ -13,6 +13,10 @@ import ./sample
 import ./show
 import ./tree { Node }
 
+// What can be wrong with a row.
+pub const wrong_width = "a row has a different number of cells than the header"
+pub const exact_number = "must be a number with at most 3 decimal places"
+
 pub fn reading_of(id: Int, speed: Measure, power: Measure) -> Reading {
   Reading { id, turbine: "A01", time: time.Timestamp.of(Moment.epoch()), speed, power }
 }

@@ -311,8 +311,8 @@ table Failure | exit_code: u8 {
   in_doubt    | 5
 }
 
-const in_doubt_advice = "The batch may be stored, so run check for a count before you try again"
-const removal_in_doubt_advice = "The readings may be removed, so run check for a count"
+pub const in_doubt_advice = "The batch may be stored, so run check for a count before you try again"
+pub const removal_in_doubt_advice = "The readings may be removed, so run check for a count"
 
 fn Failure.report(self, message: Str) -> u8 {
   io.report(@exit_code, "gust: {system.unquoted_line(message)}")
