@@ -14,13 +14,16 @@ pub data Manifest {
   readings: Tree = Tree { order: :speed },
   exceptions: Tree = Tree { order: :power },
   mapping: Mapping = Mapping(),
-  removed_rows: Int = 0,  // All that have ever been removed.
+  removed_ever: Int = 0,  // How many readings have been removed since the database was made.
 }
 
-Manifest is Bytes { is_saved = true }
+Manifest is Bytes {
+  is_saved = true
+  removed_ever as "removed_rows"  // It's saved under the name that it first had.
+}
 
 // Each id so far went to a reading that's either stored or removed.
-pub fn Manifest.last_id(self) -> Int { @readings.rows() + @removed_rows }
+pub fn Manifest.last_id(self) -> Int { @readings.rows() + @removed_ever }
 
 pub spec fn Manifest.keeps_rules(self, store: Store) -> Bool {
   @is_exact(store) and @has_few_exceptions(store) and @has_unique_ids(store)
@@ -59,7 +62,7 @@ pub spec fn Manifest.reuses_no_id(self, earlier: Manifest, store: Store) -> Bool
   }
 }
 
-pub spec fn Manifest.ids_used(self) -> Int { @readings.rows() + @removed_rows }
+pub spec fn Manifest.ids_used(self) -> Int { @readings.rows() + @removed_ever }
 
 pub spec fn Manifest.has_sound_trees(self, store: Store) -> Bool {
   @readings.order == :speed

@@ -9,9 +9,14 @@ pub data Band {
   speeds: List<Range>,
   rows: Int = 0,  // This includes the exceptions.
   exceptions: Int = 0,
-  learned_cost: Int = 0,    // What it cost to search when it was learned.
-  lost_rows: Int = 0,       // How many have been removed since then.
-  removed_before: Int = 0,  // How many had been removed from the whole table by then.
+  learned_cost: Int = 0,              // What it cost to search when it was learned.
+  removed_since_learning: Int = 0,    // How many of this band's rows have been removed since then.
+  removed_ever_at_learning: Int = 0,  // The whole table's `Manifest.removed_ever` at that time.
+}
+
+// These fields are saved under the names that they first had.
+pub Band is Bytes {
+  removed_since_learning as "lost_rows", removed_ever_at_learning as "removed_before"
 }
 
 pub type Mapping { pub readonly bands: List<Band> }
@@ -66,7 +71,7 @@ pub fn Mapping.dismiss(edit self, readings: [Reading]) {
   for reading in readings {
     at = @band_at(reading.power)
     @bands[at].rows -= 1
-    @bands[at].lost_rows += 1
+    @bands[at].removed_since_learning += 1
     if not any_has(@bands[at].speeds, reading.speed) { @bands[at].exceptions -= 1 }
   }
 }
@@ -108,17 +113,20 @@ pub fn Mapping.with_bands(self, powers: Range, bands: [Band]) -> Mapping {
   Mapping { bands: @bands[..first] + bands + @bands[last + 1..] }
 }
 
+// Notes what the bands in `powers` cost now, and how many readings the table has ever lost. Later
+// changes are measured from these, to tell when a band is stale. Call it once the new bands have
+// admitted their readings, since a band's cost includes its exceptions.
 pub fn Mapping.record_learning(
   edit self,
   powers: Range,
-  removed_rows: Int,
+  removed_ever: Int,
   cost_of: fn(Band) -> Int,
 ) {
   claim every reading: Reading { @covers(reading) == (old self).covers(reading) }
 
   for at in @band_at(powers.low)..=@band_at(powers.high) {
     @bands[at].learned_cost = cost_of(@bands[at])
-    @bands[at].removed_before = removed_rows
+    @bands[at].removed_ever_at_learning = removed_ever
   }
 }
 

@@ -47,7 +47,7 @@ pub fn matches(edit database: Database, edit free: FreePages, query: Query) -> I
 
   manifest.exceptions.remove_matches(database.pager, edit free, query, _ => {})
   removed = rows_before - manifest.readings.rows()
-  manifest.removed_rows += removed
+  manifest.removed_ever += removed
 
   if manifest.readings.rows() == 0 {
     manifest.mapping = Mapping()

@@ -11,13 +11,21 @@ import ./reading { Reading }
 import ./search
 import ./tree { Store }
 
+// A change is large once it's over a quarter of what it's measured against.
+const large_change_divisor = 4
+
+// The exception list may have up to a fifth as many rows as the table. After starting over it may
+// only have a sixth, which leaves it room to grow.
+const rows_per_exception = 5
+const rows_per_fresh_exception = 6
+
 // Follows a change to the table. It lists the exceptions that the change added, learns again
 // whatever has gone stale, and keeps the list's pages from being mostly empty.
 pub fn settle(edit database: Database, edit free: FreePages, take exceptions: List<Reading>) {
   spec before = old database.manifest
   spec unwritten = old exceptions
   claim database.manifest.readings == before.readings
-  claim database.manifest.removed_rows == before.removed_rows
+  claim database.manifest.removed_ever == before.removed_ever
   claim every store: Store {
     if succeeds and store.matches_disk() and before.is_exact_with(unwritten, store) {
       database.manifest.is_exact(store) and database.manifest.has_few_exceptions(store)
@@ -51,13 +59,15 @@ pub fn settle(edit database: Database, edit free: FreePages, take exceptions: Li
 }
 
 fn has_too_many_exceptions(manifest: Manifest, unwritten: Int = 0) -> Bool {
-  5 * (manifest.exceptions.rows() + unwritten) > manifest.readings.rows()
+  rows_per_exception * (manifest.exceptions.rows() + unwritten) > manifest.readings.rows()
 }
 
 // Learns the whole table afresh. Unless that gets well below the limit on exceptions, the next
 // insert might have to do it again, so it settles for one band that covers everything.
 fn start_over(database: Database, layout: Layout) -> Relearned {
   claim if succeeds { result.powers == everything }
+
+  // The sixth is written out, so that this checks the constant too.
   claim if succeeds {
     result.exceptions.is_empty() or 6 * result.exceptions.size <= database.manifest.readings.rows()
   }
@@ -69,7 +79,10 @@ fn start_over(database: Database, layout: Layout) -> Relearned {
   }
 
   fresh = relearn(database, everything, layout)
-  if 6 * fresh.exceptions.size <= database.manifest.readings.rows() { return fresh }
+  if rows_per_fresh_exception * fresh.exceptions.size <= database.manifest.readings.rows() {
+    return fresh
+  }
+
   readmit(database, everything, Mapping())
 }
 
@@ -90,22 +103,33 @@ fn stale_stretches(manifest: Manifest, layout: Layout) -> List<Range> {
   stretches
 }
 
-// Waiting until a band costs a quarter more keeps learning in proportion to what's inserted.
+// There are three reasons to learn a band again: it has grown dearer, it has lost readings of its
+// own, or the table around it has lost readings. Removals need the last two, since they can spoil
+// a band without making it dearer.
 fn is_stale(band: Band, manifest: Manifest, layout: Layout) -> Bool {
-  4 * layout.cost_of(band) > 5 * band.learned_cost
-    or may_be_too_wide(band)
-    or is_outdated(band, manifest)
+  has_grown_dearer(band, layout) or has_lost_own_rows(band) or has_table_lost_rows(band, manifest)
 }
 
-// Removals don't make a band dearer, but they can leave it with ranges that it no longer needs.
-// Each row that it lost was worth covering for up to the price of an exception.
-fn may_be_too_wide(band: Band) -> Bool { 4 * band.lost_rows * exception_cost > band.learned_cost }
+// Inserts add exceptions to a band, and rows for its searches to read past.
+fn has_grown_dearer(band: Band, layout: Layout) -> Bool {
+  is_large_change(layout.cost_of(band) - band.learned_cost, band.learned_cost)
+}
+
+// It may be left with ranges that it no longer needs. Each row that it lost was worth covering for
+// up to the price of an exception.
+fn has_lost_own_rows(band: Band) -> Bool {
+  is_large_change(band.removed_since_learning * exception_cost, band.learned_cost)
+}
 
 // A band is shaped by the other bands' readings too, since its searches have to read past them.
-// Where they swamped its own, it was left coarse, or with no ranges at all.
-fn is_outdated(band: Band, manifest: Manifest) -> Bool {
-  4 * (manifest.removed_rows - band.removed_before) > manifest.readings.rows()
+// Where they swamped its own, it was left coarse, or with no ranges at all, and so it can be stale
+// without having lost a row.
+fn has_table_lost_rows(band: Band, manifest: Manifest) -> Bool {
+  is_large_change(manifest.removed_ever - band.removed_ever_at_learning, manifest.readings.rows())
 }
+
+// Waiting for a large change keeps learning in proportion to what's inserted or removed.
+fn is_large_change(change: Int, whole: Int) -> Bool { large_change_divisor * change > whole }
 
 // A mapping with new bands for `powers`, and all the exceptions in that range.
 data Relearned { powers: Range, mapping: Mapping, exceptions: List<Reading> }
@@ -234,7 +258,7 @@ fn install(
   database.manifest.mapping = mapping
   database.manifest.mapping.record_learning(
     powers,
-    database.manifest.removed_rows,
+    database.manifest.removed_ever,
     band => layout.cost_of(band),
   )
 

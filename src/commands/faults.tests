@@ -1,7 +1,7 @@
 // Changes that meet a kill, a power cut or a disk error.
 import server/scenarios { check_all_or_nothing, run_command, write_file }
 import ../main {
-  removal_in_doubt_advice, in_doubt_advice, output_header, running, stopped, with_database,
+  in_doubt_advice, output_header, removal_in_doubt_advice, running, stopped, with_database,
 }
 
 test "whatever fails, a database is made whole or not at all" with scenarios {
