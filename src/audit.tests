@@ -1,20 +1,20 @@
 import bytes
 import system { FakeDisk }
 import ./database { change, create, view }
-import ./fixtures { between, reading_of, sample_batch }
-import ./insert
+import ./fixtures { between, commit, reading_of }
 import ./range { step }
+import ./sample
 import ./tree { Link }
 
 with Fs, Disk, FileInfo, FileControl = FakeDisk.new()
 
 const mismatch = "the exception list doesn't match the readings outside the ranges"
 
-table Fault       | problem: Str {
-  lost_exceptions | mismatch
-  stray_exception | mismatch
-  miscounted_band | "a band's counts are wrong"
-  wrong_order     | "the tree by power is out of order or miscounted"
+table Disagreement | problem: Str {
+  lost_exceptions  | mismatch
+  stray_exception  | mismatch
+  miscounted_band  | "a band's counts are wrong"
+  wrong_order      | "the tree by power is out of order or miscounted"
 }
 
 fn problem_found() -> Text? {
@@ -24,19 +24,19 @@ fn problem_found() -> Text? {
 
 test "each way for the parts to disagree is found" {
   create("db", 256)
-  change("db", (edit opened, edit free) => insert.add(edit opened, edit free, sample_batch(400, 1)))
+  _ = commit(sample.readings(400, 1))
   view("db", check)
 
-  fault = each(Fault.all)
+  disagreement = each(Disagreement.all)
   stray = [reading_of(1, 10, 0)]
-  change("db", (edit opened, edit free) => match fault {
+  change("db", (edit opened, edit free) => match disagreement {
     :lost_exceptions => opened.manifest.exceptions.root = none
     :stray_exception => opened.manifest.exceptions.add(opened.pager, edit free, stray)
     :miscounted_band => _ = opened.manifest.mapping.admit(stray)
     :wrong_order => opened.manifest.readings.order = :power
   })
 
-  expect problem_found() == fault.problem
+  expect problem_found() == disagreement.problem
 }
 
 type LinkFault = high_start | low_end | extra_row | extra_page
@@ -54,7 +54,7 @@ fn LinkFault.apply(self, edit link: Link) {
 test "a link that's untrue to its leaf or its branch is found" {
   (page_size, is_leaf) = each((256, false), (65_536, true))
   create("db", page_size)
-  change("db", (edit opened, edit free) => insert.add(edit opened, edit free, sample_batch(400, 1)))
+  _ = commit(sample.readings(400, 1))
   expect problem_found() is none
 
   fault = each(LinkFault.all)

@@ -97,7 +97,7 @@ fn DrawnRow.written(self, headings: [Text]) -> Text {
   line + if @has_cr { "\r\n" } else { "\n" }
 }
 
-// This is the ticket's definition: a row is bad if a plain insert would refuse it by itself.
+// By definition, a row is bad if a plain insert would refuse it by itself.
 test "skipping gives what a plain insert would without the bad rows, and names those" (
   rows: List<DrawnRow>,
 ) {

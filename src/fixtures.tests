@@ -1,5 +1,6 @@
 // Helpers that several modules' tests share.
 import bytes
+import io
 import random
 import time
 import ./audit
@@ -7,9 +8,9 @@ import ./database { Database, Manifest, change, create, view }
 import ./insert
 import ./mapping { Band }
 import ./new_reading { NewReading }
+import ./pager { PageSize, Pager }
 import ./range { Measure, Range, everything }
 import ./reading { Reading }
-import ./sample
 import ./show
 import ./tree { Node }
 
@@ -28,13 +29,9 @@ pub fn between(one: Int, other: Int) -> Range {
   Range { low: whole(min(one, other)), high: whole(max(one, other)) }
 }
 
-pub fn without_id(reading: Reading) -> NewReading {
+fn without_id(reading: Reading) -> NewReading {
   Reading { turbine, time, speed, power, .. } = reading
   NewReading { turbine, time, speed, power }
-}
-
-pub fn sample_batch(count: u32, seed: Int) -> List<NewReading> {
-  sample.readings(count, seed).map(without_id)
 }
 
 // Power equals speed, but for every tenth reading. In pages of 256 bytes, the table has three
@@ -50,6 +47,9 @@ pub fn as_csv(readings: [Reading]) -> Text {
   show.write_csv(readings, bytes => written.extend(bytes))
   written.utf8_lossy()
 }
+
+// A page file that's not part of any database.
+pub fn open_pager(page_size: PageSize) -> Pager { Pager(io.open_to_write("pages"), page_size) }
 
 // Commits the readings, audits the database, and returns its new manifest.
 pub fn commit(readings: [Reading]) -> Manifest {

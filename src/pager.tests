@@ -1,9 +1,10 @@
 import system { FakeDisk }
+import ./fixtures { open_pager }
 
 with Fs, Disk, FileInfo, FileControl = FakeDisk.new()
 
 test "writes fill the gaps between the pages in use, and read back" {
-  pager = Pager(io.open_to_write("pages"), 256)
+  pager = open_pager(256)
   var free = FreePages.all_but([0, 2])
   first = pager.write(edit free, "one".bytes)
   second = pager.write(edit free, List.filled(256, u8(7)))
@@ -13,7 +14,7 @@ test "writes fill the gaps between the pages in use, and read back" {
 }
 
 test "a page that was replaced or cut off is reported" {
-  pager = Pager(io.open_to_write("pages"), 256)
+  pager = open_pager(256)
   var free = FreePages.all_but([]), also_free = FreePages.all_but([])
   address = pager.write(edit free, "one".bytes)
   _ = pager.write(edit also_free, "two".bytes)

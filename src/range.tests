@@ -1,4 +1,4 @@
-fn between(low: Measure, high: Measure) -> Range { Range { low, high } }
+import ./fixtures { between }
 
 test "a union joins ranges that share a value, and keeps the others apart" {
   expect union([]) == []
@@ -13,14 +13,14 @@ test "a union is in order, with no overlap" (ranges: List<Range>) {
 }
 
 test "an end with no limit isn't shown" {
-  expect "{between(-1.5, 2)}" == "-1.500..2.000"
-  expect "{between(3, everything.high)}" == "3.000.."
+  expect "{Range { low: -1.5, high: 2 }}" == "-1.500..2.000"
+  expect "{Range { low: 3, high: everything.high }}" == "3.000.."
   expect "{everything}" == ".."
 }
 
 test "a range reads back from its text" (range: Range) { expect Range.read("{range}") == range }
 
-expect Range.read("-2.5") == between(-2.5, -2.5)
+expect Range.read("-2.5") == Range { low: -2.5, high: -2.5 }
 
 test "a range that's backwards, ambiguous or too fine is refused" {
   expect Range.read(each("", "2..1", "0...5", "1..2..3", "1.0001", "low..")) is none

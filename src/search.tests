@@ -1,7 +1,6 @@
 import system { FakeDisk }
-import ./database { change, create, view }
-import ./fixtures { between, line_with_outliers, sample_batch, without_id }
-import ./insert
+import ./database { create, view }
+import ./fixtures { between, commit, line_with_outliers }
 import ./range { everything }
 import ./sample
 import ./tree { Tree }
@@ -13,10 +12,7 @@ const farm_rows = 4000
 // Searches a sample farm as the planner chooses, and checks the answer and the estimate.
 fn planned(query: Query) -> (Method, Estimate, Report) {
   create("db", 512)
-  change(
-    "db",
-    (edit opened, edit free) => insert.add(edit opened, edit free, sample_batch(farm_rows, 1)),
-  )
+  _ = commit(sample.readings(farm_rows, 1))
   view("db", opened => {
     pages = estimate(opened, query)
     method = pages.best_method()
@@ -58,8 +54,7 @@ fn leaves_on(pages: [Int], tree: Tree, opened: Database) -> List<List<Reading>> 
 
 test "a report counts what the disk was asked for, in the table and in the exception list" {
   create("db", 256)
-  batch = line_with_outliers().map(without_id)
-  change("db", (edit opened, edit free) => insert.add(edit opened, edit free, batch))
+  _ = commit(line_with_outliers())
 
   method = each(Method.all)
   query = Query {

@@ -1,8 +1,7 @@
-import io
 import random
 import system { FakeDisk }
 import time
-import ./fixtures { between, reading_of, whole }
+import ./fixtures { between, open_pager, reading_of, whole }
 import ./range { IdRange }
 
 with Fs, Disk, FileInfo, FileControl = FakeDisk.new()
@@ -22,7 +21,7 @@ test "a tree agrees with a sorted list, and leaves its last version whole" (
   steps: Steps,
   seed: u8,
 ) {
-  pager = Pager(io.open_to_write("pages"), 256)
+  pager = open_pager(256)
   var tree = Tree { order: :speed }, model = List<Reading>(), rng = random.new(seed)
   for at, step in steps {
     old_tree = tree
@@ -50,7 +49,7 @@ test "a removal agrees with a sorted list, and leaves the last version whole" (
   steps: [Removal; 5],
   seed: u8,
 ) {
-  pager = Pager(io.open_to_write("pages"), 256)
+  pager = open_pager(256)
   var tree = Tree { order: :speed }, model = List<Reading>(), rng = random.new(seed)
   var free = FreePages.all_but([])
   for step in steps {
@@ -77,7 +76,7 @@ test "a removal agrees with a sorted list, and leaves the last version whole" (
 }
 
 test "removing one reading writes its leaf and the branches, and removing none writes nothing" {
-  pager = Pager(io.open_to_write("pages"), 1024)
+  pager = open_pager(1024)
   var tree = Tree { order: :speed }, free = FreePages.all_but([])
   tree.add(pager, edit free, List.filled_by(5000, i => reading_of(i, whole(i), 0)))
   pages_after = free.taken.size + 1 + tree.links(pager).count(link => not link.is_leaf())
@@ -88,7 +87,7 @@ test "removing one reading writes its leaf and the branches, and removing none w
 }
 
 test "pages stay half full, as readings are removed a few at a time" {
-  pager = Pager(io.open_to_write("pages"), 512)
+  pager = open_pager(512)
   var tree = Tree { order: :speed }, free = FreePages.all_but([]), rng = random.new(1)
   speeds = each(3, 100, 5000)
   readings = List.filled_by(2000, i => reading_of(i, whole(rng.below(speeds)), 0))
@@ -110,7 +109,7 @@ test "readings that replace a range of keys are packed, however many pages it ha
   count: u8,
   ends: (u8, u8),
 ) {
-  pager = Pager(io.open_to_write("pages"), 512)
+  pager = open_pager(512)
   var tree = Tree { order: :speed }, free = FreePages.all_but([])
   tree.add(pager, edit free, List.filled_by(2560, i => reading_of(i, whole(i / 10), 0)))
 
@@ -126,7 +125,7 @@ test "readings that replace a range of keys are packed, however many pages it ha
 }
 
 test "adding one reading only writes the path to its leaf" {
-  pager = Pager(io.open_to_write("pages"), 1024)
+  pager = open_pager(1024)
   var tree = Tree { order: :speed }, free = FreePages.all_but([])
   tree.add(pager, edit free, List.filled_by(5000, i => reading_of(i, whole(i), 0)))
   pages_before = free.taken.size
@@ -135,7 +134,7 @@ test "adding one reading only writes the path to its leaf" {
 }
 
 test "pages fill up when many small batches repeat a few keys" {
-  pager = Pager(io.open_to_write("pages"), 512)
+  pager = open_pager(512)
   readings = List.filled_by(1500, i => reading_of(i, whole(i % 3), 0))
   var at_once = Tree { order: :speed }, bit_by_bit = Tree { order: :speed }
   var free = FreePages.all_but([])
@@ -145,7 +144,7 @@ test "pages fill up when many small batches repeat a few keys" {
 }
 
 test "the largest readings fit in the smallest pages" {
-  pager = Pager(io.open_to_write("pages"), 256)
+  pager = open_pager(256)
   largest = Reading {
     id: Int.max_value(),
     turbine: "x".repeat(64),

@@ -2,6 +2,7 @@
 # Loads a million readings from fleets of several turbine models. Away from the models' rated
 # powers, a search 100 kW wide has to read at most a quarter of the pages that a scan does.
 set -eu
+. "$(dirname "$0")/helpers.sh"
 
 "$PROGRAM" sample 1000000 > sample.csv
 
@@ -22,14 +23,10 @@ load() {
   [ "$(wc -c < db/gust.manifest)" -lt 8000 ]
 }
 
-pages_read() {
-  "$PROGRAM" search db --count "$@" | awk '/^read:/ { gsub(",", ""); print $5 }'
-}
-
 # Covers every search 100 kW wide between two powers. A search loses no band as it slides up until
 # it starts at the top of one, so it's enough to try those, and the last.
 expect_cheap_within() {
-  scan=$(pages_read --plan scan)
+  scan=$(pages_read db --plan scan)
   "$PROGRAM" bands db | awk -v low="$1" -v high="$2" '
     function search_from(start) { printf "%.3f..%.3f\n", start, start + 100 }
     split($1, ends, /\.\./) == 2 && low <= ends[2] + 0 && ends[2] + 100 <= high {
@@ -39,7 +36,7 @@ expect_cheap_within() {
   ' > ranges
 
   for range in $(cat ranges); do
-    pages=$(pages_read --power "$range")
+    pages=$(pages_read db --power "$range")
     [ "$pages" -le $((scan / 4)) ] || { echo "$range read $pages of $scan pages"; exit 1; }
   done
 
@@ -61,4 +58,4 @@ done
 
 # With one model, README.md's example stays within a tenth of its 569 pages.
 load 1 1
-[ "$(pages_read --power 2000..2500)" -le 625 ]
+[ "$(pages_read db --power 2000..2500)" -le 625 ]

@@ -2,14 +2,11 @@
 # Swamps 100,000 good readings with ones whose powers are wrong, and removes those. Each search
 # then has to read at most twice the pages that it did before.
 set -eu
+. "$(dirname "$0")/helpers.sh"
 
 "$PROGRAM" sample 1500000 --seed 2 > more.csv
 "$PROGRAM" create good
 "$PROGRAM" sample 100000 | "$PROGRAM" insert good
-
-pages_read() {
-  "$PROGRAM" search "$1" --count --power "$2" | awk '/^read:/ { gsub(",", ""); print $5 }'
-}
 
 # Takes the number of bad readings, and their power as an awk expression.
 swamp() {
@@ -23,8 +20,8 @@ swamp() {
 expect_recovered() {
   "$PROGRAM" check db | grep '^ok: 100,000 readings'
   for range in 7700..7800 6500..6600 2000..2500; do
-    before=$(pages_read good "$range")
-    after=$(pages_read db "$range")
+    before=$(pages_read good --power "$range")
+    after=$(pages_read db --power "$range")
     [ "$after" -le $((2 * before)) ] || { echo "$range went from $before pages to $after"; exit 1; }
   done
 }

@@ -2,6 +2,7 @@
 # Removes from a million readings. What's left has to agree with awk, and searches and space have
 # to recover.
 set -eu
+. "$(dirname "$0")/helpers.sh"
 
 "$PROGRAM" sample 1000000 > sample.csv
 
@@ -9,10 +10,6 @@ load() {
   rm -rf "$1"
   "$PROGRAM" create "$1"
   "$PROGRAM" insert "$1" "$2"
-}
-
-pages_read() {
-  "$PROGRAM" search db --count "$@" | awk '/^read:/ { gsub(",", ""); print $5 }'
 }
 
 table_pages() {
@@ -33,9 +30,9 @@ awk -F, -v OFS=, '
 ' sample.csv sample.csv > reversed.csv
 load db sample.csv
 "$PROGRAM" insert db reversed.csv
-[ "$(pages_read --power 2000..2500)" -ge $(($(pages_read --plan scan) * 99 / 100)) ]
+[ "$(pages_read db --power 2000..2500)" -ge $(($(pages_read db --plan scan) * 99 / 100)) ]
 [ "$("$PROGRAM" remove db --id 1000001..)" = "removed 1,000,000 readings, 1,000,000 left" ]
-[ "$(pages_read --power 2000..2500)" -le $(($(pages_read --plan scan) / 6)) ]
+[ "$(pages_read db --power 2000..2500)" -le $(($(pages_read db --plan scan) / 6)) ]
 expect_left sample.csv
 
 # Dropping nine tenths leaves a table that's about as small as a new one.
