@@ -22,7 +22,7 @@ Manifest is Bytes {
   removed_ever as "removed_rows"  // It's saved under the name that it first had.
 }
 
-// Each id so far went to a reading that's either stored or removed.
+// Each id so far went to a reading that's either stored or removed. Claims use `ids_used`.
 pub fn Manifest.last_id(self) -> Int { @readings.rows() + @removed_ever }
 
 pub spec fn Manifest.keeps_rules(self, store: Store) -> Bool {
@@ -62,6 +62,8 @@ pub spec fn Manifest.reuses_no_id(self, earlier: Manifest, store: Store) -> Bool
   }
 }
 
+// This repeats `last_id` on purpose, so don't merge them. The code numbers readings from that, and
+// the claims check it against this, so a slip in either one fails a proof.
 pub spec fn Manifest.ids_used(self) -> Int { @readings.rows() + @removed_ever }
 
 pub spec fn Manifest.has_sound_trees(self, store: Store) -> Bool {

@@ -135,13 +135,13 @@ fn run_insert(folder: Path, file: Path?, options: InsertOptions) {
       }
   }
 
-  // It's saved in one step, and before success is reported.
+  // It's saved in one step, and succeeds just when it's saved. The receipt comes after that.
   claim database.save_manifest.calls.size <= 1
+  claim succeeds == (database.Database.commit returned _)
   claim before print_receipt(_) { database.Database.commit returned _ }
-  claim never uses io.write_stdout except [name_skipped, print_receipt]
 
-  // Once it's saved, the command succeeds. Other ways of printing could change the exit code.
-  claim if fails { database.Database.commit never returned _ }
+  // Any other way of printing could report success too soon, or change the exit code.
+  claim never uses io.write_stdout except [print_receipt, name_skipped]
   claim never uses Console except [io.write_stdout]
 
   // Only a batch that was accepted has rows named, and only once. No lock is held meanwhile.
@@ -251,12 +251,11 @@ fn run_remove(folder: Path, selected: Selection) {
     }
   }
 
-  // It's saved in one step, and before success is reported.
+  // It commits and prints just as `run_insert` does, except that it has no skipped rows to name.
   claim database.save_manifest.calls.size <= 1
-  claim before io.write_stdout(_) { database.Database.commit returned _ }
-
-  // It succeeds just when it's saved.
   claim succeeds == (database.Database.commit returned _)
+  claim before print_receipt(_) { database.Database.commit returned _ }
+  claim never uses io.write_stdout except [print_receipt]
   claim never uses Console except [io.write_stdout]
 
   if not selected.is_deliberate() {

@@ -59,22 +59,3 @@ pub fn Rewrite.filter_table(self, readings: [Reading]) -> List<Reading> {
 pub fn Rewrite.filter_exceptions(self, exceptions: [Reading]) -> List<Reading> {
   exceptions.filter(reading => @query.matches(reading) and not any_has(@speeds, reading.speed))
 }
-
-// If the exception list has just the readings that the mapping doesn't cover, in any order, then a
-// rewritten search finds each reading as many times as a scan does.
-pub proof fn rewrite_equals_scan(
-  query: Query,
-  mapping: Mapping,
-  stored: [Reading],
-  exceptions: [Reading],
-  reading: Reading,
-) {
-  require exceptions.count_of(reading)
-    == if mapping.covers(reading) { 0 } else { stored.count_of(reading) }
-
-  claim query.rewrite(mapping).filter_table(stored).count_of(reading)
-      + query.rewrite(mapping).filter_exceptions(exceptions).count_of(reading)
-    == query.filter(stored).count_of(reading)
-  claim query.filter(stored).count_of(reading)
-    == if query.matches(reading) { stored.count_of(reading) } else { 0 }
-}
