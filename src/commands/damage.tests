@@ -103,6 +103,14 @@ test "a file that's cut short is reported, and an insert leaves it alone" with s
   })
 }
 
+test "a manifest that's been replaced by other text is reported" with scenarios {
+  with_database(:two_readings, () => {
+    write_file("db/gust.manifest", "not a manifest\n")
+    expect run_command("search db")
+      == failure(4, "the database is damaged: the manifest fails its checksum")
+  })
+}
+
 test "a database that has lost its manifest is reported as damaged" with scenarios {
   with_database(:two_readings, () => {
     remove_file("db/gust.manifest")

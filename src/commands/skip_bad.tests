@@ -146,6 +146,42 @@ test "--skip-bad refuses a second header that differs, and skips one that doesn'
   })
 }
 
+// A file with no final newline was joined to another, so the cell is "2350turbine".
+test "a row with only some of the column names is skipped, and isn't a header" with scenarios {
+  with_database(:empty, () => {
+    joined = """
+      turbine,time,speed,power
+      T01,2027-01-05T00:00:00Z,8.2,2178.4
+      T02,2027-01-05T00:00:00Z,8.4,2350turbine,time,speed,power
+      T03,2027-01-05T00:00:00Z,9,0
+      T04,2027-01-05T00:00:00Z,11.1,5509.32
+
+      """
+    expect run_command("insert db --skip-bad", input: joined) == CommandResult {
+      stdout: "inserted 3 readings, 3 in all, 1 skipped\n",
+      stderr: "gust: skipped line 3: {wrong_width}\n",
+    }
+
+    expect run_command("search db --power ..0 --count --plan scan").stdout == """
+      plan: scan (estimated 1 page by mapping, 1 page by scan)
+      speeds: ..
+      matches: 1 (0 from the exception list)
+      read: 3 rows in 1 page
+      wasted: 2 rows, and 0 pages with no match
+
+      """
+    summary = "3 readings in 1 page, 3 bands, 0 exceptions in 0 pages\n"
+    expect run_command("check db") == CommandResult { stdout: "ok: {summary}" }
+    expect run_command("bands db").stdout == """
+      power                     rows  exceptions  speeds
+      ..-0.001                     0           0  none
+      0.000..5509.320              3           0  8.200..11.100
+      5509.321..                   0           0  none
+      {summary}
+      """
+  })
+}
+
 test "a missing or damaged database is reported after the skipped rows" with scenarios {
   with_database(:two_readings, () => {
     remove_file("db/gust.manifest")
