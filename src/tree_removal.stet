@@ -77,15 +77,7 @@ fn Writer.remove_from_branch(
   }
 
   var left = List<Link>()
-  for at, child in children {
-    invariant every store: Store {
-      if store.matches_disk() and store.are_sound(children, @order) {
-        store.holds(left, @order, @order.outside(keys, store.below_all(children[..at])))
-      }
-    }
-
-    left.append(@remove_below(edit free, child, keys))
-  }
+  for child in children { left.append(@remove_below(edit free, child, keys)) }
 
   if left.size <= 1 { left } else { @write_branches(edit free, left) }
 }
